@@ -1,0 +1,2 @@
+# manyplaces
+Announces an event or a series to people in several time zones.

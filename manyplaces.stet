@@ -1,0 +1,3 @@
+// Announces an event or a series to people in several time zones.
+
+pub module
