@@ -1,0 +1,65 @@
+// What a caller supplies, and the reasons for which it can be refused.
+
+import time
+import unicode
+import zone { Zone }
+
+// One time that the event takes place. If it has no end, only its start is announced.
+pub data Occurrence { start: Moment, end: Moment? = none }
+
+// A place, and the changes of its offset from UTC. Get the zone from `tzdata.load`, or list the
+// changes yourself with `Zone.from_changes`.
+pub data Place { name: Text, zone: Zone }
+
+// Each number is a position in the caller's list of occurrences or of places, counting from 0.
+pub type Problem =
+  | no_occurrences
+  | no_places
+  | ends_before_start(Int)
+  | fraction_of_second(Int)
+  | out_of_range(Int)
+  | bad_name(Int)
+
+pub Problem is Shown {
+  fn text(self) -> Text {
+    match self {
+      :no_occurrences => "there are no occurrences to announce"
+      :no_places => "there are no places to announce to"
+      :ends_before_start(at) => "occurrence {at} ends before it starts"
+      :fraction_of_second(at) => "occurrence {at} doesn't start and end on whole seconds"
+      :out_of_range(at) => "occurrence {at} is outside the years 2 to 9997"
+      :bad_name(at) => "the name of place {at} is blank or has a control character"
+    }
+  }
+}
+
+// The zone library only promises to notice a repeated time in the local years 1 to 9998. These are
+// a year inside that, in UTC, so that no offset can lead out of it.
+const earliest = time.Date { year: 2, month: 1, day: 1 }.start_of_day()
+const too_late = time.Date { year: 9998, month: 1, day: 1 }.start_of_day()
+
+pub fn check_occurrences(occurrences: [Occurrence]) fails Problem {
+  if occurrences.is_empty() { fail :no_occurrences }
+  for at, occurrence in occurrences {
+    start = occurrence.start
+    end = occurrence.end else start
+    if end < start { fail :ends_before_start(at) }
+    if start < earliest or end >= too_late { fail :out_of_range(at) }
+
+    // An announcement goes down to seconds, so it would misstate anything finer.
+    if not (is_whole_second(start) and is_whole_second(end)) { fail :fraction_of_second(at) }
+  }
+}
+
+fn is_whole_second(moment: Moment) -> Bool { moment.micros() % 1_000_000 == 0 }
+
+pub fn check_places(places: [Place]) fails Problem {
+  if places.is_empty() { fail :no_places }
+  for at, place in places {
+    if unicode.trim(place.name).is_empty() or not is_one_line(place.name) { fail :bad_name(at) }
+  }
+}
+
+// A line break in a name would look like another line of the announcement, and a mark that changes
+// the direction of text could swap a start with an end.
+fn is_one_line(text: Str) -> Bool { not text.chars.any(c => c.is_unsafe_to_print()) }
