@@ -19,3 +19,11 @@ pub fn utc(text: Str) -> Moment {
 pub fn lasting(length: Duration, start: Str) -> Occurrence {
   Occurrence { start: utc(start), end: utc(start) + length }
 }
+
+pub fn day(text: Str) -> time.Date {
+  time.Date.parse(text) else panic("the tests write valid dates")
+}
+
+pub fn hour(text: Str) -> time.TimeOfDay {
+  time.TimeOfDay.parse(text) else panic("the tests write valid times")
+}
