@@ -19,6 +19,7 @@ pub type Problem =
   | fraction_of_second(Int)
   | out_of_range(Int)
   | bad_name(Int)
+  | name_clash(Int)
 
 pub Problem is Shown {
   fn text(self) -> Text {
@@ -29,6 +30,7 @@ pub Problem is Shown {
       :fraction_of_second(at) => "occurrence {at} doesn't start and end on whole seconds"
       :out_of_range(at) => "occurrence {at} is outside the years 2 to 9997"
       :bad_name(at) => "the name of place {at} is blank or has a control character"
+      :name_clash(at) => "place {at} has the same name as a place whose clocks differ"
     }
   }
 }

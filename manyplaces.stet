@@ -1,3 +1,40 @@
 // Announces an event or a series to people in several time zones.
 
 pub module
+
+import unicode
+import ./clocks
+import ./input
+import ./lines
+
+pub type Occurrence = input.Occurrence
+pub type Place = input.Place
+pub type Problem = input.Problem
+
+pub type Line = lines.Line
+pub type Timing = lines.Timing
+pub type Slot = clocks.Slot
+pub type End = clocks.End
+pub type ClockTime = clocks.ClockTime
+
+// Returns an announcement's lines as data, for a caller that words or lays them out itself. The
+// occurrences may be in any order, and one that's given twice counts once.
+pub fn summarize(occurrences: [Occurrence], places: [Place]) -> List<Line> fails Problem {
+  input.check_occurrences(occurrences)
+  input.check_places(places)
+  summary = lines.arrange(occurrences, places)
+  check_names_differ(summary, places)
+  summary
+}
+
+// If one name were on two lines, its readers couldn't tell which to follow.
+fn check_names_differ(summary: [Line], places: [Place]) fails Problem {
+  var line_of = Map<Text, Int>()
+  for number, line in summary {
+    for at in line.places {
+      if line_of.get_or_insert(unicode.name_key(places[at].name), number) != number {
+        fail :name_clash(at)
+      }
+    }
+  }
+}

@@ -2,13 +2,14 @@
 
 import time
 import tzdata
+import zone
 import ./input { Occurrence, Place }
 
 // Returns the place that a tz database name stands for, such as New York for America/New_York.
 pub fn city(zone_name: Str) -> Place {
   (whole, last) = zone_name.cut_last('/')
-  zone = tzdata.load(zone_name) else panic("the tests name real zones")
-  Place { name: (last else whole).replace("_", " "), zone }
+  found = tzdata.load(zone_name) else panic("the tests name real zones")
+  Place { name: (last else whole).replace("_", " "), zone: found }
 }
 
 // Reads a time in UTC, such as "2027-03-02 14:00".
@@ -26,4 +27,22 @@ pub fn day(text: Str) -> time.Date {
 
 pub fn hour(text: Str) -> time.TimeOfDay {
   time.TimeOfDay.parse(text) else panic("the tests write valid times")
+}
+
+// Returns hour-long calls on a cron schedule in a zone, from a date on.
+pub fn calls(count: Size, schedule: Str, zone_name: Str, from: Str) -> List<Occurrence> {
+  cron = zone.parse_cron(schedule) catch _ { panic("the tests write valid schedules") }
+  home = city(zone_name).zone
+  var start = home.start_of_day(day(from)) - 1s, series = List<Occurrence>()
+  for _ in 0..count {
+    start = cron.next(home, start) else panic("the schedule goes on")
+    series.push(Occurrence { start, end: start + 1h })
+  }
+
+  series
+}
+
+// Eight Tuesdays at 09:00 in New York, whose clocks change on 14 March. Europe's do on the 28th.
+pub fn spring_calls() -> List<Occurrence> {
+  calls(8, "0 9 * * tue", "America/New_York", "2027-03-01")
 }
