@@ -20,6 +20,7 @@ pub type Problem =
   | out_of_range(Int)
   | bad_name(Int)
   | name_clash(Int)
+  | bad_title
 
 pub Problem is Shown {
   fn text(self) -> Text {
@@ -31,6 +32,7 @@ pub Problem is Shown {
       :out_of_range(at) => "occurrence {at} is outside the years 2 to 9997"
       :bad_name(at) => "the name of place {at} is blank or has a control character"
       :name_clash(at) => "place {at} has the same name as a place whose clocks differ"
+      :bad_title => "the title has a control character"
     }
   }
 }
@@ -62,6 +64,10 @@ pub fn check_places(places: [Place]) fails Problem {
   }
 }
 
-// A line break in a name would look like another line of the announcement, and a mark that changes
+pub fn check_title(title: Str) fails Problem {
+  if not is_one_line(title) { fail :bad_title }
+}
+
+// A line break would look like another line of the announcement, and a mark that changes
 // the direction of text could swap a start with an end.
 fn is_one_line(text: Str) -> Bool { not text.chars.any(c => c.is_unsafe_to_print()) }

@@ -6,10 +6,16 @@ import unicode
 import ./clocks
 import ./input
 import ./lines
+import ./wording as words
 
 pub type Occurrence = input.Occurrence
 pub type Place = input.Place
 pub type Problem = input.Problem
+
+pub type Wording = words.Wording
+pub type HourStyle = words.HourStyle
+pub type DateStyle = words.DateStyle
+pub type NameStyle = words.NameStyle
 
 pub type Line = lines.Line
 pub type Timing = lines.Timing
@@ -17,8 +23,25 @@ pub type Slot = clocks.Slot
 pub type End = clocks.End
 pub type ClockTime = clocks.ClockTime
 
-// Returns an announcement's lines as data, for a caller that words or lays them out itself. The
-// occurrences may be in any order, and one that's given twice counts once.
+// Returns the announcement, which has no newline at its end. The occurrences may be in any order,
+// and one that's given twice counts once.
+pub fn announce(occurrences: [Occurrence], places: [Place], wording: Wording = Wording {}) -> Text
+    fails Problem {
+  input.check_title(wording.title)
+  var rows = List<Text>()
+  if not wording.title.is_empty() { rows.push(wording.title) }
+  for line in summarize(occurrences, places) {
+    names = words.join_with_and(line.places.map(at => places[at].name))
+    rows.push("{names}: {wording.date_list(line.usual.dates)} at {wording.slot(line.usual.slot)}")
+    for other in line.exceptions {
+      rows.push("  Also {wording.date_list(other.dates)}: {wording.slot(other.slot)}")
+    }
+  }
+
+  rows.join("\n")
+}
+
+// Returns an announcement's lines as data, for a caller that words or lays them out itself.
 pub fn summarize(occurrences: [Occurrence], places: [Place]) -> List<Line> fails Problem {
   input.check_occurrences(occurrences)
   input.check_places(places)

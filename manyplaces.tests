@@ -1,4 +1,4 @@
-import ./samples { city, spring_calls }
+import ./samples { city, lasting, spring_calls }
 
 test "a name may be given twice only for clocks that agree" {
   oregon = Place { ..city("America/Los_Angeles"), name: "Portland" }
@@ -10,4 +10,20 @@ test "a name may be given twice only for clocks that agree" {
 test "bad input is refused before anything is worked out" {
   expect summarize([], [city("Asia/Tokyo")]) fails :no_occurrences
   expect summarize(spring_calls(), []) fails :no_places
+}
+
+test "one event is announced with each place's weekday" {
+  places =
+    ["America/Los_Angeles", "Asia/Tokyo", "Asia/Seoul", "Pacific/Auckland"].map(name => city(name))
+  expect announce([lasting(90m, "2027-03-02 14:00")], places, Wording { title: "Launch" }) == """
+    Launch
+    Los Angeles: Tue 2 Mar 2027 at 06:00–07:30
+    Tokyo and Seoul: Tue 2 Mar 2027 at 23:00–00:30 (ends the next day)
+    Auckland: Wed 3 Mar 2027 at 03:00–04:30
+    """
+}
+
+test "a title can't forge a line" {
+  wording = Wording { title: "Launch\nTokyo: canceled" }
+  expect announce(spring_calls(), [city("Asia/Tokyo")], wording) fails :bad_title
 }

@@ -1,0 +1,100 @@
+// The caller's preferences, and the words for dates and times.
+
+import time { Date, TimeOfDay }
+import zone { OffsetSeconds }
+import ./clocks { ClockTime, Slot }
+
+pub type HourStyle = twenty_four | twelve
+pub type DateStyle = day_first | month_first | iso
+pub type NameStyle = short | full
+
+pub data Wording {
+  title: Text = "",                 // The first line, unless it's empty.
+  hours: HourStyle = :twenty_four,  // 14:00 or 2:00 pm
+  dates: DateStyle = :day_first,    // 2 Mar 2027, Mar 2, 2027 or 2027-03-02
+  names: NameStyle = :short,        // Tue 2 Mar or Tuesday 2 March
+}
+
+const weekday_names: [Str; 7] = [
+  "Monday",
+  "Tuesday",
+  "Wednesday",
+  "Thursday",
+  "Friday",
+  "Saturday",
+  "Sunday",
+]
+
+// Returns "a", "a and b" or "a, b and c".
+pub fn join_with_and(items: [Text]) -> Text {
+  if items.size < 2 { return items.join("") }
+  "{items[..items.size - 1].join(", ")} and {items[items.size - 1]}"
+}
+
+// Returns dates with their weekdays. Of those in one year, only the last is given the year.
+pub fn Wording.date_list(self, dates: [Date]) -> Text {
+  join_with_and(List.filled_by(dates.size, at => {
+    has_year = dates.get(at + 1)?.year != dates[at].year
+    "{@name(weekday_names[dates[at].weekday() - 1])} {@date(dates[at], has_year)}"
+  }))
+}
+
+fn Wording.date(self, date: Date, has_year: Bool) -> Text {
+  month = @name(time.month_names[date.month - 1])
+  year = date.year.zero_pad(4)
+  match @dates {
+    :day_first => if has_year { "{date.day} {month} {year}" } else { "{date.day} {month}" }
+    :month_first => if has_year { "{month} {date.day}, {year}" } else { "{month} {date.day}" }
+    :iso => "{date}"
+  }
+}
+
+fn Wording.name(self, full: Str) -> Text {
+  match @names {
+    :short => full.first_bytes(3)
+    :full => full
+  }
+}
+
+// Returns a slot's times, as in "23:00–00:30 (ends the next day)".
+pub fn Wording.slot(self, slot: Slot) -> Text {
+  end = slot.end else return @clock(slot.start)
+
+  // A dash after an offset would look like part of it.
+  link = if slot.start.offset is none and end.clock.offset is none { "–" } else { " to " }
+  "{@clock(slot.start)}{link}{@clock(end.clock)}{end_day_mark(end.days_later)}"
+}
+
+fn end_day_mark(days_later: Int) -> Text {
+  match days_later {
+    0 => ""
+    1 => " (ends the next day)"
+    -1 => " (ends the day before)"
+    else => " (ends {days_later.abs()} days {if days_later > 0 { "later" } else { "earlier" }})"
+  }
+}
+
+fn Wording.clock(self, clock: ClockTime) -> Text {
+  offset = clock.offset else return @time_of_day(clock.time)
+  "{@time_of_day(clock.time)} UTC{signed_offset(offset)}"
+}
+
+fn Wording.time_of_day(self, at: TimeOfDay) -> Text {
+  rest = minutes_and_seconds(at.minute, at.second)
+  match @hours {
+    :twenty_four => "{at.hour.zero_pad(2)}{rest}"
+    :twelve => "{(at.hour + 11) % 12 + 1}{rest} {if at.hour < 12 { "am" } else { "pm" }}"
+  }
+}
+
+// Returns what follows "UTC", such as "+0", "-8" or "+5:30".
+pub fn signed_offset(offset: OffsetSeconds) -> Text {
+  seconds = offset.abs()
+  rest = if seconds % 3600 == 0 { "" } else { minutes_and_seconds(seconds / 60 % 60, seconds % 60) }
+  "{if offset < 0 { "-" } else { "+" }}{seconds / 3600}{rest}"
+}
+
+fn minutes_and_seconds(minutes: Int, seconds: Int) -> Text {
+  if seconds == 0 { return ":{minutes.zero_pad(2)}" }
+  ":{minutes.zero_pad(2)}:{seconds.zero_pad(2)}"
+}

@@ -1,0 +1,39 @@
+import ./clocks { End }
+import ./samples { day, hour }
+
+test signed_offset {
+  0       => "+0"
+  -28_800 => "-8"
+  19_800  => "+5:30"
+  -2670   => "-0:44:30"
+  3615    => "+1:00:15"
+}
+
+test end_day_mark {
+  0  => ""
+  1  => " (ends the next day)"
+  3  => " (ends 3 days later)"
+  -1 => " (ends the day before)"
+  -2 => " (ends 2 days earlier)"
+}
+
+test "a twelve-hour clock calls midnight and noon 12" {
+  times = ["00:00", "00:30", "11:59", "12:00", "13:05:09", "23:00"]
+  expect times.map(text => Wording { hours: :twelve }.time_of_day(hour(text)))
+    == ["12:00 am", "12:30 am", "11:59 am", "12:00 pm", "1:05:09 pm", "11:00 pm"]
+}
+
+test "a list of dates gives each year once" {
+  dates = [day("2027-12-21"), day("2027-12-26"), day("2028-01-03")]
+  expect Wording {}.date_list(dates) == "Tue 21 Dec, Sun 26 Dec 2027 and Mon 3 Jan 2028"
+  expect Wording { dates: :month_first, names: :full }.date_list(dates[..2])
+    == "Tuesday December 21 and Sunday December 26, 2027"
+  expect Wording { dates: :iso }.date_list(dates[..2]) == "Tue 2027-12-21 and Sun 2027-12-26"
+}
+
+test "a time's offset is shown in either style" {
+  start = ClockTime { time: hour("01:30"), offset: -18_000 }
+  slot = Slot { start, end: End { days_later: 0, clock: ClockTime { time: hour("02:30") } } }
+  expect Wording {}.slot(slot) == "01:30 UTC-5 to 02:30"
+  expect Wording { hours: :twelve }.slot(slot) == "1:30 am UTC-5 to 2:30 am"
+}
