@@ -1,8 +1,9 @@
 // The caller's preferences, and the words for dates and times.
 
-import time { Date, TimeOfDay }
+import time { Date, DayNumber, TimeOfDay }
 import zone { OffsetSeconds }
 import ./clocks { ClockTime, Slot }
+import ./schedules { Rhythm, Run, Schedule, Weekday }
 
 pub type HourStyle = twenty_four | twelve
 pub type DateStyle = day_first | month_first | iso
@@ -31,12 +32,49 @@ pub fn join_with_and(items: [Text]) -> Text {
   "{items[..items.size - 1].join(", ")} and {items[items.size - 1]}"
 }
 
-// Returns dates with their weekdays. Of those in one year, only the last is given the year.
-pub fn Wording.date_list(self, dates: [Date]) -> Text {
-  join_with_and(List.filled_by(dates.size, at => {
-    has_year = dates.get(at + 1)?.year != dates[at].year
-    "{@name(weekday_names[dates[at].weekday() - 1])} {@date(dates[at], has_year)}"
-  }))
+// Returns a schedule's dates, as in "Tuesdays from 2 Mar to 20 Apr 2027, plus Thu 22 Apr 2027".
+internal fn Wording.schedule(self, schedule: Schedule) -> Text {
+  others = join_with_and(@date_list(schedule.others, has_weekdays: true))
+  if schedule.runs.is_empty() { return others }
+
+  has_weekdays = schedule.rhythm.weekdays.size > 1
+  runs = join_with_and(schedule.runs.map(run => @run(run, has_weekdays)))
+  "{rhythm_phrase(schedule.rhythm)} {runs}{if others.is_empty() { "" } else { ", plus {others}" }}"
+}
+
+fn Wording.run(self, run: Run, has_weekdays: Bool) -> Text {
+  span = "from {@date_list([run.first, run.last], has_weekdays).join(" to ")}"
+  if run.skipped.is_empty() { return span }
+  "{span} (but not {join_with_and(@date_list(run.skipped, has_weekdays))})"
+}
+
+fn rhythm_phrase(rhythm: Rhythm) -> Text {
+  weekdays = rhythm.weekdays
+  if rhythm.step == 14 { return "every other {weekday_name(weekdays[0])}" }
+  if rhythm.step > 1 {
+    return "every {rhythm.step / 7} weeks on {weekday_name(weekdays[0])}"
+  }
+
+  if weekdays.size == 7 { return "daily" }
+
+  // An unbroken stretch may go around the end of the week, as Sunday to Thursday does.
+  firsts = weekdays.filter(each => not weekdays.has((each + 5) % 7 + 1))
+  if weekdays.size > 2 and firsts is [first] {
+    return "{weekday_name(first)}s to {weekday_name((first + weekdays.size - 2) % 7 + 1)}s"
+  }
+
+  join_with_and(weekdays.map(each => "{weekday_name(each)}s"))
+}
+
+fn weekday_name(weekday: Weekday) -> Str { weekday_names[weekday - 1] }
+
+// Of the dates in one year, only the last is given the year.
+fn Wording.date_list(self, days: [DayNumber], has_weekdays: Bool) -> List<Text> {
+  dates = days.map(day => Date.from_day_number(day))
+  List.filled_by(dates.size, at => {
+    date = @date(dates[at], has_year: dates.get(at + 1)?.year != dates[at].year)
+    if has_weekdays { "{@name(weekday_name(dates[at].weekday()))} {date}" } else { date }
+  })
 }
 
 fn Wording.date(self, date: Date, has_year: Bool) -> Text {
@@ -57,7 +95,7 @@ fn Wording.name(self, full: Str) -> Text {
 }
 
 // Returns a slot's times, as in "23:00–00:30 (ends the next day)".
-pub fn Wording.slot(self, slot: Slot) -> Text {
+internal fn Wording.slot(self, slot: Slot) -> Text {
   end = slot.end else return @clock(slot.start)
 
   // A dash after an offset would look like part of it.

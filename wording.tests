@@ -23,12 +23,36 @@ test "a twelve-hour clock calls midnight and noon 12" {
     == ["12:00 am", "12:30 am", "11:59 am", "12:00 pm", "1:05:09 pm", "11:00 pm"]
 }
 
+fn worded(wording: Wording, dates: [Str]) -> Text {
+  wording.schedule(schedules.describe(dates.map(text => day(text).day_number())))
+}
+
 test "a list of dates gives each year once" {
-  dates = [day("2027-12-21"), day("2027-12-26"), day("2028-01-03")]
-  expect Wording {}.date_list(dates) == "Tue 21 Dec, Sun 26 Dec 2027 and Mon 3 Jan 2028"
-  expect Wording { dates: :month_first, names: :full }.date_list(dates[..2])
+  dates = ["2027-12-21", "2027-12-26", "2028-01-03"]
+  expect worded(Wording {}, dates) == "Tue 21 Dec, Sun 26 Dec 2027 and Mon 3 Jan 2028"
+  expect worded(Wording { dates: :month_first, names: :full }, dates[..2])
     == "Tuesday December 21 and Sunday December 26, 2027"
-  expect Wording { dates: :iso }.date_list(dates[..2]) == "Tue 2027-12-21 and Sun 2027-12-26"
+  expect worded(Wording { dates: :iso }, dates[..2]) == "Tue 2027-12-21 and Sun 2027-12-26"
+}
+
+test "a run names the dates that it skips, and those that are outside it" {
+  dates = ["2027-12-07", "2027-12-14", "2027-12-21", "2027-12-30", "2028-01-04"]
+  expect worded(Wording {}, dates)
+    == "Tuesdays from 7 Dec 2027 to 4 Jan 2028 (but not 28 Dec 2027), plus Thu 30 Dec 2027"
+}
+
+test "the ends of a daily run have their weekdays" {
+  expect worded(Wording {}, ["2027-03-03", "2027-03-04", "2027-03-05"])
+    == "daily from Wed 3 Mar to Fri 5 Mar 2027"
+}
+
+test rhythm_phrase {
+  Rhythm { weekdays: [2], step: 14 }            => "every other Tuesday"
+  Rhythm { weekdays: [2], step: 28 }            => "every 4 weeks on Tuesday"
+  Rhythm { weekdays: [6, 7], step: 1 }          => "Saturdays and Sundays"
+  Rhythm { weekdays: [1, 3, 5], step: 1 }       => "Mondays, Wednesdays and Fridays"
+  Rhythm { weekdays: [1, 2, 3, 4, 5], step: 1 } => "Mondays to Fridays"
+  Rhythm { weekdays: [1, 2, 3, 4, 7], step: 1 } => "Sundays to Thursdays"
 }
 
 test "a time's offset is shown in either style" {

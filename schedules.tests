@@ -1,0 +1,43 @@
+import time { Date }
+
+// The numbers count days from Monday 1 March 2027, which is 1.
+fn march(numbers: [Int]) -> List<DayNumber> { numbers.map(number => 20_877 + number) }
+
+fn run(first: Int, last: Int, skipped: [Int] = []) -> Run {
+  Run { first: 20_877 + first, last: 20_877 + last, skipped: march(skipped) }
+}
+
+const tuesdays = Rhythm { weekdays: [2], step: 1 }
+
+test "weekdays are the calendar's" (day: DayNumber) {
+  expect weekday(day) == Date.from_day_number(day).weekday()
+}
+
+test "two dates are listed, and three make a run" {
+  expect describe(march([2, 9])).others == march([2, 9])
+  expect describe(march([2, 9, 16])) == Schedule { rhythm: tuesdays, runs: [run(2, 16)] }
+}
+
+test "a short break is skipped, and a long one ends the run" {
+  expect describe(march([2, 9, 16, 37, 44])).runs == [run(2, 44, [23, 30])]
+  expect describe(march([2, 9, 16, 44, 51, 58])).runs == [run(2, 16), run(44, 58)]
+}
+
+test "a week that's moved to another day is skipped, and that day is listed" {
+  expect describe(march([2, 9, 18, 23, 30]))
+    == Schedule { rhythm: tuesdays, runs: [run(2, 30, [16])], others: march([18]) }
+}
+
+test "it finds daily, thrice-weekly and fortnightly series" {
+  expect describe(march([3, 4, 5])).rhythm == daily
+  expect describe(march([1, 3, 5, 8, 10, 12])).rhythm == Rhythm { weekdays: [1, 3, 5], step: 1 }
+  expect describe(march([2, 16, 30, 44])).rhythm == Rhythm { weekdays: [2], step: 14 }
+}
+
+test "a fortnightly series that slips a week is two runs" {
+  expect describe(march([2, 16, 30, 51, 65, 79])).runs == [run(2, 30), run(51, 79)]
+}
+
+test "a few scattered days aren't dressed up as a rhythm" {
+  expect describe(march([1, 3, 5])).runs.is_empty()
+}
