@@ -6,7 +6,6 @@ import unicode
 import ./clocks
 import ./input
 import ./lines
-import ./schedules
 import ./wording as words
 
 pub type Occurrence = input.Occurrence
@@ -33,17 +32,10 @@ pub fn announce(occurrences: [Occurrence], places: [Place], wording: Wording = W
   if not wording.title.is_empty() { rows.push(wording.title) }
   for line in summarize(occurrences, places) {
     names = words.join_with_and(line.places.map(at => places[at].name))
-    rows.push("{names}: {dates_of(line.usual, wording)} at {wording.slot(line.usual.slot)}")
-    for other in line.exceptions {
-      rows.push("  Also {dates_of(other, wording)}: {wording.slot(other.slot)}")
-    }
+    rows.push("{names}: {wording.times(line)}")
   }
 
   rows.join("\n")
-}
-
-fn dates_of(timing: Timing, wording: Wording) -> Text {
-  wording.schedule(schedules.describe(timing.dates.map(date => date.day_number())))
 }
 
 // Returns an announcement's lines as data, for a caller that words or lays them out itself.

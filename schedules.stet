@@ -35,9 +35,20 @@ pub fn describe(days: [DayNumber]) -> Schedule {
   best
 }
 
+pub fn Rhythm.days_of(self, run: Run) -> List<DayNumber> {
+  skipped = Set.of(run.skipped)
+  var days = List<DayNumber>(), day: Int = run.first
+  while day <= run.last {
+    if @weekdays.has(weekday(day)) and not skipped.has(day) { days.push(day) }
+    day += @step
+  }
+
+  days
+}
+
 // Roughly how many things a reader has to take in.
 pub fn Schedule.length(self) -> Int {
-  extra_weekdays = if @rhythm == daily { 0 } else { @rhythm.weekdays.size - 1 }
+  extra_weekdays = if @runs.is_empty() or @rhythm == daily { 0 } else { @rhythm.weekdays.size - 1 }
   extra_weekdays + @runs.sum(run => 2 + run.skipped.size) + @others.size
 }
 

@@ -41,3 +41,14 @@ test "a fortnightly series that slips a week is two runs" {
 test "a few scattered days aren't dressed up as a rhythm" {
   expect describe(march([1, 3, 5])).runs.is_empty()
 }
+
+test "a schedule has exactly the days that it describes" (gaps: List<u8>, stride: u8) {
+  var days = march([1])
+  for gap in gaps {
+    days.push(days[days.size - 1] + (Int(gap) % 5 + 1) * (Int(stride) % 15 + 1))
+  }
+
+  schedule = describe(days)
+  found = schedule.runs.flat_map(each => schedule.rhythm.days_of(each)) + schedule.others
+  expect found.sorted() == days
+}

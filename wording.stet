@@ -1,8 +1,10 @@
-// The caller's preferences, and the words for dates and times.
+// The caller's preferences, and the words for a line's dates and times.
 
 import time { Date, DayNumber, TimeOfDay }
 import zone { OffsetSeconds }
 import ./clocks { ClockTime, Slot }
+import ./lines { Line }
+import ./outlines { Departure }
 import ./schedules { Rhythm, Run, Schedule, Weekday }
 
 pub type HourStyle = twenty_four | twelve
@@ -32,8 +34,44 @@ pub fn join_with_and(items: [Text]) -> Text {
   "{items[..items.size - 1].join(", ")} and {items[items.size - 1]}"
 }
 
+// Returns the row that follows a line's places, and then an indented row for each exception.
+internal fn Wording.times(self, line: Line) -> Text {
+  outline = outlines.outline(line)
+  var text = "{@schedule(outline.headline)} at {@slot(line.usual.slot)}"
+  for departure in outline.departures { text.add("\n  {@departure(departure)}") }
+  text
+}
+
+fn Wording.departure(self, departure: Departure) -> Text {
+  dates = @schedule(schedules.describe(departure.days))
+  times = @slot(departure.slot)
+  shift = departure.shift else return "Also {dates}: {times}"
+  if shift.days_later == 0 {
+    return "Except {dates}: {times}{shift_mark(shift.seconds_later)}"
+  }
+
+  // The dates after "Except" are always the ones to cross out. In a daily series, the dates that
+  // they move to may have a usual occurrence too.
+  replaced = @schedule(schedules.describe(departure.days.map(day => day - shift.days_later)))
+  "Except {replaced}: moved to {dates} at {times}{shift_mark(shift.seconds_later)}"
+}
+
+fn shift_mark(seconds_later: Int) -> Text {
+  if seconds_later == 0 { return "" }
+  direction = if seconds_later > 0 { "later" } else { "earlier" }
+  ", starting {length_phrase(seconds_later.abs())} {direction} than usual"
+}
+
+fn length_phrase(seconds: Int) -> Text {
+  parts = [(seconds / 3600, "hour"), (seconds / 60 % 60, "minute"), (seconds % 60, "second")]
+  parts
+    .filter(((count, _)) => count > 0)
+    .map(((count, unit)) => count.with_noun(unit, "{unit}s"))
+    .join(" ")
+}
+
 // Returns a schedule's dates, as in "Tuesdays from 2 Mar to 20 Apr 2027, plus Thu 22 Apr 2027".
-internal fn Wording.schedule(self, schedule: Schedule) -> Text {
+fn Wording.schedule(self, schedule: Schedule) -> Text {
   others = join_with_and(@date_list(schedule.others, has_weekdays: true))
   if schedule.runs.is_empty() { return others }
 
@@ -95,7 +133,7 @@ fn Wording.name(self, full: Str) -> Text {
 }
 
 // Returns a slot's times, as in "23:00–00:30 (ends the next day)".
-internal fn Wording.slot(self, slot: Slot) -> Text {
+fn Wording.slot(self, slot: Slot) -> Text {
   end = slot.end else return @clock(slot.start)
 
   // A dash after an offset would look like part of it.

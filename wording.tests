@@ -9,6 +9,12 @@ test signed_offset {
   3615    => "+1:00:15"
 }
 
+test length_phrase {
+  3600 => "1 hour"
+  1800 => "30 minutes"
+  7261 => "2 hours 1 minute 1 second"
+}
+
 test end_day_mark {
   0  => ""
   1  => " (ends the next day)"

@@ -1,0 +1,59 @@
+import ./input { Occurrence }
+import ./lines
+import ./samples { calls, city, lasting, spring_calls }
+import ./wording { Wording }
+
+fn told(occurrences: [Occurrence], zone_name: Str) -> Text {
+  Wording {}.times(lines.arrange(occurrences, [city(zone_name)])[0])
+}
+
+test "the weeks of a clock change replace dates of the series" {
+  expect told(spring_calls(), "Europe/London") == """
+    Tuesdays from 2 Mar to 20 Apr 2027 at 14:00–15:00
+      Except Tue 16 Mar and Tue 23 Mar 2027: 13:00–14:00, starting 1 hour earlier than usual
+    """
+}
+
+test "a clock change that moves the call past midnight is spelled out" {
+  expect told(calls(8, "0 10 * * tue", "America/New_York", "2027-03-01"), "Asia/Tokyo") == """
+    Tuesdays from 2 Mar to 20 Apr 2027 at 23:00–00:00 (ends the next day)
+      Except Tue 2 Mar and Tue 9 Mar 2027: moved to Wed 3 Mar and Wed 10 Mar 2027 at 00:00–01:00, starting 1 hour later than usual
+    """
+}
+
+test "a daily call can shift onto a date that already has one" {
+  expect told(calls(10, "0 10 * * *", "America/New_York", "2027-03-07"), "Asia/Tokyo") == """
+    daily from Mon 8 Mar to Wed 17 Mar 2027 at 00:00–01:00
+      Except daily from Mon 15 Mar to Wed 17 Mar 2027: moved to daily from Sun 14 Mar to Tue 16 Mar 2027 at 23:00–00:00 (ends the next day), starting 1 hour earlier than usual
+    """
+}
+
+test "a season of exceptions is one run" {
+  expect told(calls(52, "0 9 * * tue", "America/New_York", "2027-04-01"), "Asia/Kolkata") == """
+    Tuesdays from 6 Apr 2027 to 28 Mar 2028 at 18:30–19:30
+      Except Tuesdays from 9 Nov 2027 to 7 Mar 2028: 19:30–20:30, starting 1 hour later than usual
+    """
+}
+
+test "an extra session replaces nothing, even on a usual date" {
+  extras = [lasting(1h, "2027-03-09 20:00"), lasting(1h, "2027-03-13 20:00")]
+  expect told(spring_calls() + extras, "America/New_York") == """
+    Tuesdays from 2 Mar to 20 Apr 2027 at 09:00–10:00
+      Also Tue 9 Mar and Sat 13 Mar 2027: 15:00–16:00
+    """
+}
+
+test "a second series on another weekday isn't an exception to the first" {
+  thursdays = calls(7, "0 17 * * thu", "America/New_York", "2027-03-01")
+  expect told(spring_calls() + thursdays, "America/New_York") == """
+    Tuesdays from 2 Mar to 20 Apr 2027 at 09:00–10:00
+      Also Thursdays from 4 Mar to 15 Apr 2027: 17:00–18:00
+    """
+}
+
+test "a time that repeats in one week only is an exception, for its offset" {
+  expect told(calls(4, "30 1 * * sun", "Europe/London", "2027-10-17"), "Europe/London") == """
+    Sundays from 17 Oct to 7 Nov 2027 at 01:30–02:30
+      Except Sun 31 Oct 2027: 01:30 UTC+1 to 01:30 UTC+0
+    """
+}
