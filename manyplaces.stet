@@ -5,6 +5,7 @@ pub module
 import unicode
 import ./clocks
 import ./input
+import ./labels
 import ./lines
 import ./wording as words
 
@@ -16,6 +17,7 @@ pub type Wording = words.Wording
 pub type HourStyle = words.HourStyle
 pub type DateStyle = words.DateStyle
 pub type NameStyle = words.NameStyle
+pub type ZoneStyle = words.ZoneStyle
 
 pub type Line = lines.Line
 pub type Timing = lines.Timing
@@ -28,11 +30,13 @@ pub type ClockTime = clocks.ClockTime
 pub fn announce(occurrences: [Occurrence], places: [Place], wording: Wording = Wording {}) -> Text
     fails Problem {
   input.check_title(wording.title)
+  summary = summarize(occurrences, places)
+  zone_labels = labels.label_places(occurrences, places, wording.zones)
+
   var rows = List<Text>()
   if not wording.title.is_empty() { rows.push(wording.title) }
-  for line in summarize(occurrences, places) {
-    names = words.join_with_and(line.places.map(at => places[at].name))
-    rows.push("{names}: {wording.times(line)}")
+  for line in summary {
+    rows.push("{labels.heading(line.places, places, zone_labels)}: {wording.times(line)}")
   }
 
   rows.join("\n")

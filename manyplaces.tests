@@ -17,9 +17,9 @@ test "one event is announced with each place's weekday" {
     ["America/Los_Angeles", "Asia/Tokyo", "Asia/Seoul", "Pacific/Auckland"].map(name => city(name))
   expect announce([lasting(90m, "2027-03-02 14:00")], places, Wording { title: "Launch" }) == """
     Launch
-    Los Angeles: Tue 2 Mar 2027 at 06:00–07:30
-    Tokyo and Seoul: Tue 2 Mar 2027 at 23:00–00:30 (ends the next day)
-    Auckland: Wed 3 Mar 2027 at 03:00–04:30
+    Los Angeles (PST, UTC-8): Tue 2 Mar 2027 at 06:00–07:30
+    Tokyo (JST); Seoul (KST, UTC+9): Tue 2 Mar 2027 at 23:00–00:30 (ends the next day)
+    Auckland (NZDT): Wed 3 Mar 2027 at 03:00–04:30
     """
 }
 

@@ -10,12 +10,14 @@ import ./schedules { Rhythm, Run, Schedule, Weekday }
 pub type HourStyle = twenty_four | twelve
 pub type DateStyle = day_first | month_first | iso
 pub type NameStyle = short | full
+pub type ZoneStyle = abbreviations | offsets | hidden
 
 pub data Wording {
-  title: Text = "",                 // The first line, unless it's empty.
-  hours: HourStyle = :twenty_four,  // 14:00 or 2:00 pm
-  dates: DateStyle = :day_first,    // 2 Mar 2027, Mar 2, 2027 or 2027-03-02
-  names: NameStyle = :short,        // Tue 2 Mar or Tuesday 2 March
+  title: Text = "",                   // The first line, unless it's empty.
+  hours: HourStyle = :twenty_four,    // 14:00 or 2:00 pm
+  dates: DateStyle = :day_first,      // 2 Mar 2027, Mar 2, 2027 or 2027-03-02
+  names: NameStyle = :short,          // Tue 2 Mar or Tuesday 2 March
+  zones: ZoneStyle = :abbreviations,  // Tokyo (JST), Tokyo (UTC+9) or Tokyo
 }
 
 const weekday_names: [Str; 7] = [

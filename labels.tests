@@ -1,0 +1,66 @@
+import tzdata
+import zone { Offset, Zone }
+import ./samples { city, spring_calls, utc }
+
+fn headed(places: [Place], style: ZoneStyle = :abbreviations) -> Text {
+  heading(
+    List.filled_by(places.size, at => at),
+    places,
+    label_places(spring_calls(), places, style),
+  )
+}
+
+fn fixed(name: Str, abbreviation: Str, seconds: OffsetSeconds) -> Place {
+  Place { name, zone: Zone.from_changes(Offset { seconds, name: abbreviation }, []) }
+}
+
+test "places with the same abbreviations share them" {
+  places = [city("Europe/Paris"), city("Europe/Lisbon"), city("Europe/Rome")]
+  expect headed(places) == "Paris and Rome (CET/CEST); Lisbon (WET/WEST)"
+  expect headed(places, :offsets) == "Paris and Rome (UTC+1/+2); Lisbon (UTC+0/+1)"
+  expect headed(places, :hidden) == "Paris, Lisbon and Rome"
+}
+
+test "an abbreviation with two meanings has its offset, even if only one is in use" {
+  expect headed([city("Asia/Kolkata")]) == "Kolkata (IST, UTC+5:30)"
+  expect headed([city("America/Chicago")]) == "Chicago (CST/CDT, UTC-6/-5)"
+  expect headed([city("Europe/London")]) == "London (GMT/BST, UTC+0/+1)"
+}
+
+test "a well-known abbreviation has its offset once a place uses it differently" {
+  toronto = fixed("Toronto", "EST", -18_000)
+  brisbane = fixed("Brisbane", "EST", 36_000)
+  expect headed([toronto]) == "Toronto (EST)"
+  expect headed([brisbane]) == "Brisbane (EST, UTC+10)"
+  expect headed([toronto, brisbane]) == "Toronto (EST, UTC-5); Brisbane (EST, UTC+10)"
+}
+
+test "a zone with no abbreviation is given by its offset" {
+  expect headed([city("Asia/Kathmandu")]) == "Kathmandu (UTC+5:45)"
+  expect headed([fixed("Ship", each("", "A\nB"), -3600)]) == "Ship (UTC-1)"
+}
+
+test "names stay distinct, and aren't repeated" {
+  names = ["Portland, Oregon", "Seattle ", "seattle"]
+  expect headed(names.map(name => fixed(name, "PDT", -25_200)))
+    == "Portland, Oregon / Seattle (PDT, UTC-7)"
+}
+
+test "the tz database has had one meaning for each well-known abbreviation since 1970" {
+  var confirmed = Set<Text>()
+  for name in tzdata.names() {
+    place = city(name)
+    var moment = utc("1970-01-01 00:00")
+    while moment < utc("2030-01-01 00:00") {
+      offset = place.zone.offset_at(moment)
+      if well_known_minutes.get(offset.name) is some(minutes) {
+        expect (name, offset.seconds) == (name, minutes * 60)
+        confirmed.add(offset.name)
+      }
+
+      moment = place.zone.next_change(moment) else break
+    }
+  }
+
+  expect confirmed.size == well_known_minutes.size
+}
