@@ -1,0 +1,176 @@
+// Reads an announcement as a person would, knowing only the calendar and their own clock. It calls
+// none of the package's code, so that it can't share a mistake with it.
+
+import time { Date }
+import zone { Zone }
+import ./input { Occurrence }
+
+const weekdays = ["Mon", "Tue", "Wed", "Thu", "Fri", "Sat", "Sun"]
+
+// Returns the occurrences that a line and its indented rows announce to someone in this zone.
+pub fn read_line(rows: [Text], zone: Zone) -> List<Occurrence> {
+  (_, headline) = around(rows[0], ": ")
+  (dates, usual) = around(headline, " at ")
+  var usual_dates = read_schedule(dates), found = List<Occurrence>()
+  for row in rows[1..] {
+    (word, rest) = around(row.trim(), " ")
+    (named, change) = around(rest, ": ")
+    expect word == "Except" or word == "Also"
+    if word == "Except" {
+      for date in read_schedule(named) {
+        _ = usual_dates.remove(usual_dates.find(date) else panic("{date} isn't there to cross out"))
+      }
+    }
+
+    (actual, times) = if change.strip_prefix("moved to ") is some(moved) {
+      around(moved, " at ")
+    } else {
+      (named, change)
+    }
+
+    (slot, _) = times.cut_text(", starting ")
+    for date in read_schedule(actual) { found.push(read_slot(date, slot, zone)) }
+  }
+
+  found + usual_dates.map(date => read_slot(date, usual, zone))
+}
+
+fn around(text: Str, separator: Str) -> (Str, Str) {
+  (before, after) = text.cut_text(separator)
+  (before, after else panic("no '{separator}' in '{text}'"))
+}
+
+fn number(text: Str) -> Int { text.to_int() else panic("'{text}' isn't a number") }
+
+fn weekday_in(word: Str) -> Int? {
+  weekdays.find_where(name => word.starts_with(name)).map(at => at + 1)
+}
+
+fn read_schedule(text: Str) -> List<Date> {
+  if not text.contains(" from ") { return read_dates(text) }
+  (series, extras) = text.cut_text(", plus ")
+  (rhythm, runs) = around(series, " from ")
+  (meets_on, weeks) = read_rhythm(rhythm)
+
+  var dates = read_dates(extras else "")
+  for run in runs.replace(", from ", " and from ").split_text(" and from ") {
+    (span, but_not) = run.cut_text(" (but not ")
+    [first, last] = read_dates(span) else panic("'{span}' isn't two dates")
+    skipped = read_dates(but_not else "")
+    beats = first.through(last).filter(
+      date => meets_on.has(date.weekday()) and time.days_between(first, date) / 7 % weeks == 0
+    )
+    expect beats.has(first) and beats.has(last) and skipped.all(date => beats.has(date))
+    dates.append(beats.filter(date => not skipped.has(date)))
+  }
+
+  dates
+}
+
+// Returns the weekdays, and the number of weeks from one round of them to the next.
+fn read_rhythm(text: Str) -> (List<Int>, Int) {
+  var named = text.words().filter_map(word => weekday_in(word))
+  match text.words().list() {
+    ["daily"] => ([1, 2, 3, 4, 5, 6, 7], 1)
+    ["every", "other", _] => (named, 2)
+    ["every", count, "weeks", "on", _] => (named, number(count))
+    [_, "to", _] => {
+      last = named.remove(1)
+      while named.last() != last { named.push(named[named.size - 1] % 7 + 1) }
+      (named, 1)
+    }
+    else => (named, 1)
+  }
+}
+
+// A date with no year takes that of the next date. Any weekday that's named has to be right.
+fn read_dates(text: Str) -> List<Date> {
+  var dates = List<Date>(), year: Int? = none, month: Int? = none, day: Int? = none
+  for each in text.words().list().reversed() {
+    word = each.trim_chars(ascii_set(",)"))
+    if Date.parse(word) is some(date) {
+      dates.push(date)
+    } else if word.to_int() is some(value) {
+      if word.size == 4 { year = value } else { day = value }
+    } else if weekday_in(word) is some(weekday) {
+      expect dates[dates.size - 1].weekday() == weekday
+    } else if word != "and" and word != "to" {
+      at = time.month_names.find_where(name => name.starts_with(word))
+        else panic("what's '{word}'?")
+      month = at + 1
+    }
+
+    if year is some(y) and month is some(m) and day is some(d) {
+      dates.push(Date.of(y, m, d) else panic("'{text}' has an impossible date"))
+      month = none
+      day = none
+    }
+  }
+
+  expect month is none and day is none
+  dates.reversed()
+}
+
+fn read_slot(date: Date, text: Str, zone: Zone) -> Occurrence {
+  (times, mark) = text.replace("–", " to ").cut_text(" (ends ")
+  (start, end) = times.cut_text(" to ")
+  days_later = match (mark else "").words().list() {
+    [] => 0
+    ["the", "next", "day)"] => 1
+    ["the", "day", "before)"] => -1
+    [count, "days", "later)"] => number(count)
+    [count, "days", "earlier)"] => -number(count)
+    else => panic("'{text}' has an unknown ending")
+  }
+
+  midnight = date.start_of_day()
+  Occurrence {
+    start: read_time(midnight, start, zone),
+    end: end.map(clock => read_time(midnight + 24h * days_later, clock, zone)),
+  }
+}
+
+// Returns the moment of a local time, which has to have an offset unless it happens only once.
+fn read_time(midnight: Moment, text: Str, zone: Zone) -> Moment {
+  (clock, offset) = text.cut_text(" UTC")
+  (digits, half) = clock.cut(' ')
+  var since_midnight = read_length(digits)
+  if half is not none and digits.starts_with("12:") { since_midnight -= 12h }
+  if half == "pm" { since_midnight += 12h }
+
+  wall = midnight + since_midnight
+  moments = moments_showing(wall, zone)
+  if offset is some(signed) {
+    moment = wall - read_length(signed[1..]) * (if signed.starts_with("-") { -1 } else { 1 })
+    expect moments.has(moment)
+    return moment
+  }
+
+  expect moments.size == 1
+  moments[0]
+}
+
+fn read_length(text: Str) -> Duration {
+  var total = 0s, unit = 1h
+  for part in text.split(':') {
+    total += unit * number(part)
+    unit = unit / 60
+  }
+
+  total
+}
+
+// Tries every offset that the zone has within eight days.
+fn moments_showing(wall: Moment, zone: Zone) -> List<Moment> {
+  var moments = List<Moment>(), from = wall - 192h
+  while from < wall + 192h {
+    seconds = zone.offset_at(from).seconds
+    if zone.offset_at(wall - 1s * seconds).seconds == seconds {
+      moments.push_unique(wall - 1s * seconds)
+    }
+
+    from = zone.next_change(from) else break
+  }
+
+  moments
+}
