@@ -20,6 +20,10 @@ pub data LocalOccurrence { date: Date, slot: Slot }
 // it.
 pub fn localize(occurrence: Occurrence, zones: [Zone]) -> LocalOccurrence {
   require not zones.is_empty()
+  proved require occurrence.is_valid()
+  proved require every each in zones { agree_on(occurrence, each, zones[0]) }
+
+  claim every each in zones { states(each, result.date, result.slot, occurrence) }
 
   // If the clocks change partway, two bare times would suggest the wrong length.
   clocks_change = occurrence.end is some(moment)
@@ -34,6 +38,10 @@ pub fn localize(occurrence: Occurrence, zones: [Zone]) -> LocalOccurrence {
 
 fn read_clocks(moment: Moment, zones: [Zone], wants_offset: Bool) -> (Date, ClockTime) {
   require not zones.is_empty()
+  proved require input.is_announceable(moment)
+  proved require every each in zones { shown(each, moment) == shown(zones[0], moment) }
+
+  claim every each in zones { pins_down(each, result.0.day_number(), result.1, moment) }
 
   wall = zones[0].to_local(moment)
 
@@ -41,4 +49,36 @@ fn read_clocks(moment: Moment, zones: [Zone], wants_offset: Bool) -> (Date, Cloc
   needs_offset = wants_offset or zones.any(each => each.to_moment(wall) is not :unique(_))
   offset = if needs_offset { some(zones[0].offset_at(moment).seconds) } else { none }
   (wall.date, ClockTime { time: wall.time, offset })
+}
+
+// The claims are written in terms of these definitions, which are never compiled.
+
+// What a zone's clocks show at a moment, in microseconds since they showed the start of 1970.
+pub spec fn shown(zone: Zone, moment: Moment) -> Int {
+  moment.micros() + 1_000_000 * zone.offset_at(moment).seconds
+}
+
+// Whether two zones' clocks show the same at an occurrence's start and at its end.
+pub spec fn agree_on(occurrence: Occurrence, a: Zone, b: Zone) -> Bool {
+  shown(a, occurrence.start) == shown(b, occurrence.start)
+    and if occurrence.end is some(end) { shown(a, end) == shown(b, end) }
+}
+
+// Whether a zone's clocks show this day and time at the moment, and it can't be taken for another:
+// either it has the right offset, or they never show it at any other moment.
+pub spec fn pins_down(zone: Zone, day: Int, clock: ClockTime, moment: Moment) -> Bool {
+  wall = day * 86_400_000_000 + clock.time.ms_since_midnight() * 1000
+  shown(zone, moment) == wall and match clock.offset {
+    some(offset) => wall - 1_000_000 * offset == moment.micros()
+    none => every other: Moment { shown(zone, other) != wall or other == moment }
+  }
+}
+
+// Whether a date and a slot mean exactly this occurrence to someone in the zone.
+pub spec fn states(zone: Zone, date: Date, slot: Slot, occurrence: Occurrence) -> Bool {
+  pins_down(zone, date.day_number(), slot.start, occurrence.start)
+    and (slot.end is none) == (occurrence.end is none)
+    and if slot.end is some(end) and occurrence.end is some(moment) {
+      pins_down(zone, date.day_number() + end.days_later, end.clock, moment)
+    }
 }

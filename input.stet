@@ -42,7 +42,17 @@ pub Problem is Shown {
 const earliest = time.Date { year: 2, month: 1, day: 1 }.start_of_day()
 const too_late = time.Date { year: 9998, month: 1, day: 1 }.start_of_day()
 
+pub spec fn is_announceable(moment: Moment) -> Bool {
+  earliest <= moment < too_late and moment.micros() % 1_000_000 == 0
+}
+
+pub spec fn Occurrence.is_valid(self) -> Bool {
+  is_announceable(@start) and if @end is some(end) { is_announceable(end) and @start <= end }
+}
+
 pub fn check_occurrences(occurrences: [Occurrence]) fails Problem {
+  claim succeeds == (occurrences.size > 0 and every each in occurrences { each.is_valid() })
+
   if occurrences.is_empty() { fail :no_occurrences }
   for at, occurrence in occurrences {
     start = occurrence.start
@@ -58,11 +68,15 @@ pub fn check_occurrences(occurrences: [Occurrence]) fails Problem {
 fn is_whole_second(moment: Moment) -> Bool { moment.micros() % 1_000_000 == 0 }
 
 pub fn check_places(places: [Place]) fails Problem {
+  claim succeeds == (places.size > 0 and every place in places { is_good_name(place.name) })
+
   if places.is_empty() { fail :no_places }
   for at, place in places {
-    if unicode.trim(place.name).is_empty() or not is_one_line(place.name) { fail :bad_name(at) }
+    if not is_good_name(place.name) { fail :bad_name(at) }
   }
 }
+
+pub fn is_good_name(name: Str) -> Bool { not unicode.trim(name).is_empty() and is_one_line(name) }
 
 pub fn check_title(title: Str) fails Problem {
   if not is_one_line(title) { fail :bad_title }

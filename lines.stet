@@ -2,7 +2,7 @@
 
 import time { Date }
 import zone { OffsetSeconds, Zone }
-import ./clocks { Slot }
+import ./clocks { LocalOccurrence, Slot, agree_on, states }
 import ./input { Occurrence, Place }
 
 // A slot, and the local dates on which an occurrence starts in it. The dates are in order.
@@ -15,9 +15,22 @@ pub data Line { places: List<Size>, usual: Timing, exceptions: List<Timing> }
 // Returns the lines in the order of their first places.
 pub fn arrange(occurrences: [Occurrence], places: [Place]) -> List<Line> {
   require not occurrences.is_empty()
+  proved require every each in occurrences { each.is_valid() }
+
+  claim is_grouped(result.map(line => line.places), occurrences, places)
+  claim every line in result {
+    line.is_exact(occurrences, places) and line.has_commonest_as_usual()
+  }
 
   in_order = occurrences.sorted_by(sort_key)
-  group_places(in_order, places).map(group => line_for(group, in_order, places))
+  prove every each in in_order { occurrences.has(each) }
+  prove every each in occurrences { in_order.has(each) }
+  lines = group_places(in_order, places).map(group => line_for(group, in_order, places))
+  prove every line in lines { line.is_exact(occurrences, places) } by {
+    order_is_ignored(line, in_order, occurrences, places)
+  }
+
+  lines
 }
 
 // The whole occurrence counts, so that the caller's order can't settle a tie.
@@ -26,8 +39,36 @@ fn sort_key(occurrence: Occurrence) -> (Moment, Moment, Bool) {
 }
 
 fn group_places(occurrences: [Occurrence], places: [Place]) -> List<List<Size>> {
+  claim is_grouped(result, occurrences, places)
+
   positions: List<Size> = List.filled_by(places.size, at => at)
-  positions.group_by(at => occurrences.map(each => offsets(each, places[at].zone))).values()
+  prove every a in 0..places.size {
+    every b in 0..places.size {
+      (all_offsets(occurrences, places[a].zone) == all_offsets(occurrences, places[b].zone))
+        == agree(occurrences, places[a].zone, places[b].zone)
+    }
+  } by {
+    same_offsets(occurrences, places[a].zone, places[b].zone)
+  }
+
+  by_offsets = positions.group_by(at => all_offsets(occurrences, places[at].zone))
+  spec keys = by_offsets.keys()
+  groups = by_offsets.values()
+  prove every i, group in groups {
+    every at in group {
+      at < places.size and all_offsets(occurrences, places[at].zone) == keys[i]
+    }
+  }
+
+  prove every i in 0..keys.size {
+    every j in 0..keys.size { (i == j) == (keys[i] == keys[j]) }
+  }
+
+  groups
+}
+
+fn all_offsets(occurrences: [Occurrence], zone: Zone) -> List<(OffsetSeconds, OffsetSeconds)> {
+  occurrences.map(each => offsets(each, zone))
 }
 
 // Returns a zone's offsets at the start and at the end of an occurrence.
@@ -37,6 +78,13 @@ fn offsets(occurrence: Occurrence, zone: Zone) -> (OffsetSeconds, OffsetSeconds)
 }
 
 fn line_for(group: [Size], occurrences: [Occurrence], places: [Place]) -> Line {
+  proved require every each in occurrences { each.is_valid() }
+  proved require group.size > 0 and every at in group { at < places.size }
+  proved require every at in group { agree(occurrences, places[at].zone, places[group[0]].zone) }
+
+  claim result.places == group
+  claim result.is_exact(occurrences, places) and result.has_commonest_as_usual()
+
   var timings = gather(occurrences, group.map(at => places[at].zone))
   commonest = timings.find_max_by(timing => timing.dates.size) else panic("there's an occurrence")
   usual = timings.remove(commonest)
@@ -44,11 +92,112 @@ fn line_for(group: [Size], occurrences: [Occurrence], places: [Place]) -> Line {
 }
 
 fn gather(occurrences: [Occurrence], zones: [Zone]) -> List<Timing> {
-  by_slot = occurrences.map(each => clocks.localize(each, zones)).group_by(local => local.slot)
-  by_slot.map((slot, locals) => {
-    var dates = locals.map(local => local.date)
-    dates.sort()
-    dates.dedup()
-    Timing { slot, dates }
+  proved require every each in occurrences { each.is_valid() }
+  proved require zones.size > 0 and every zone in zones { agree(occurrences, zone, zones[0]) }
+
+  claim every zone in zones { reproduces(result, zone, occurrences) }
+  claim is_gathered(result)
+
+  locals = occurrences.map(each => clocks.localize(each, zones))
+  by_slot = locals.group_by(local => local.slot)
+  timings = by_slot.map((slot, group) => Timing { slot, dates: dates_of(group) })
+  prove every local in locals {
+    any timing in timings { timing.slot == local.slot and timing.dates.has(local.date) }
+  }
+
+  prove every timing in timings {
+    every date in timing.dates {
+      any local in locals { local.slot == timing.slot and local.date == date }
+    }
+  }
+
+  prove every zone in zones {
+    every i in 0..locals.size { states(zone, locals[i].date, locals[i].slot, occurrences[i]) }
+  }
+
+  timings
+}
+
+fn dates_of(locals: [LocalOccurrence]) -> List<Date> {
+  claim every local in locals { result.has(local.date) }
+  claim every date in result {
+    any local in locals { local.date == date }
+  }
+
+  claim every i in 1..result.size { result[i - 1] < result[i] }
+
+  var dates = locals.map(local => local.date)
+  dates.sort()
+  dates.dedup()
+  dates
+}
+
+// The claims are written in terms of these definitions, which are never compiled.
+
+pub spec fn agree(occurrences: [Occurrence], a: Zone, b: Zone) -> Bool {
+  every each in occurrences { agree_on(each, a, b) }
+}
+
+// Whether each place is in one group, with just the places that agree with it.
+pub spec fn is_grouped(groups: [List<Size>], occurrences: [Occurrence], places: [Place]) -> Bool {
+  (every group in groups {
+    group.size > 0 and every at in group { at < places.size }
   })
+    and (every at in 0..places.size {
+      any group in groups { group.has(at) }
+    })
+    and every i, group in groups {
+      every j, other in groups {
+        every a in group {
+          every b in other {
+            (i == j) == agree(occurrences, places[a].zone, places[b].zone)
+          }
+        }
+      }
+    }
+}
+
+// Whether the timings state every occurrence to someone in the zone, and state nothing else.
+pub spec fn reproduces(timings: [Timing], zone: Zone, occurrences: [Occurrence]) -> Bool {
+  (every each in occurrences {
+    any timing in timings {
+      any date in timing.dates { states(zone, date, timing.slot, each) }
+    }
+  })
+    and every timing in timings {
+      every date in timing.dates {
+        any each in occurrences { states(zone, date, timing.slot, each) }
+      }
+    }
+}
+
+pub spec fn Line.is_exact(self, occurrences: [Occurrence], places: [Place]) -> Bool {
+  every at in @places {
+    at < places.size and reproduces([@usual] + @exceptions, places[at].zone, occurrences)
+  }
+}
+
+pub spec fn Line.has_commonest_as_usual(self) -> Bool {
+  is_gathered([@usual] + @exceptions)
+    and every other in @exceptions { other.dates.size <= @usual.dates.size }
+}
+
+// Whether each slot's dates are together in one timing, in order and with none repeated.
+pub spec fn is_gathered(timings: [Timing]) -> Bool {
+  every i, timing in timings {
+    (every j in 0..i { timings[j].slot != timing.slot })
+      and every j in 1..timing.dates.size { timing.dates[j - 1] < timing.dates[j] }
+  }
+}
+
+proof fn same_offsets(occurrences: [Occurrence], a: Zone, b: Zone) {
+  require occurrences.size <= 1 << 48
+  claim (all_offsets(occurrences, a) == all_offsets(occurrences, b)) == agree(occurrences, a, b)
+}
+
+proof fn order_is_ignored(line: Line, a: [Occurrence], b: [Occurrence], places: [Place]) {
+  require every each in a { b.has(each) }
+  require every each in b { a.has(each) }
+  require line.is_exact(a, places)
+  claim line.is_exact(b, places)
 }

@@ -44,6 +44,26 @@ pub fn announce(occurrences: [Occurrence], places: [Place], wording: Wording = W
 
 // Returns an announcement's lines as data, for a caller that words or lays them out itself.
 pub fn summarize(occurrences: [Occurrence], places: [Place]) -> List<Line> fails Problem {
+  claim if succeeds {
+    lines.is_grouped(result.map(line => line.places), occurrences, places)
+  }
+
+  claim if succeeds {
+    every line in result { line.is_exact(occurrences, places) }
+  }
+
+  claim if succeeds {
+    every line in result { line.has_commonest_as_usual() }
+  }
+
+  // Good input is never refused, unless two places have one name.
+  claim if occurrences.size > 0
+      and (every each in occurrences { each.is_valid() })
+      and places.size > 0
+      and every place in places { input.is_good_name(place.name) } {
+    succeeds or fails Problem.name_clash(_)
+  }
+
   input.check_occurrences(occurrences)
   input.check_places(places)
   summary = lines.arrange(occurrences, places)
