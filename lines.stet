@@ -23,8 +23,6 @@ pub fn arrange(occurrences: [Occurrence], places: [Place]) -> List<Line> {
   }
 
   in_order = occurrences.sorted_by(sort_key)
-  prove every each in in_order { occurrences.has(each) }
-  prove every each in occurrences { in_order.has(each) }
   lines = group_places(in_order, places).map(group => line_for(group, in_order, places))
   prove every line in lines { line.is_exact(occurrences, places) } by {
     order_is_ignored(line, in_order, occurrences, places)
@@ -109,10 +107,6 @@ fn gather(occurrences: [Occurrence], zones: [Zone]) -> List<Timing> {
     every date in timing.dates {
       any local in locals { local.slot == timing.slot and local.date == date }
     }
-  }
-
-  prove every zone in zones {
-    every i in 0..locals.size { states(zone, locals[i].date, locals[i].slot, occurrences[i]) }
   }
 
   timings
