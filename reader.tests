@@ -28,11 +28,35 @@ pub fn read_line(rows: [Text], zone: Zone) -> List<Occurrence> {
       (named, change)
     }
 
-    (slot, _) = times.cut_text(", starting ")
+    (slot, remark) = times.cut_text(", starting ")
+    if word == "Except" {
+      usual_start = start_on_clock(read_schedule(named)[0], usual)
+      expect start_on_clock(read_schedule(actual)[0], slot) - usual_start
+        == read_remark(remark else "")
+    }
+
     for date in read_schedule(actual) { found.push(read_slot(date, slot, zone)) }
   }
 
   found + usual_dates.map(date => read_slot(date, usual, zone))
+}
+
+// Reads a difference such as "1 hour 30 minutes earlier than usual".
+fn read_remark(text: Str) -> Duration {
+  words = text.words().list()
+  var total = 0s
+  for at, word in words {
+    for (name, unit) in [("hour", 1h), ("minute", 1m), ("second", 1s)] {
+      if word.starts_with(name) { total += unit * number(words[at - 1]) }
+    }
+  }
+
+  if words.has("earlier") { -total } else { total }
+}
+
+fn start_on_clock(date: Date, slot: Str) -> Moment {
+  start = slot.replace("–", " to ")
+  date.start_of_day() + read_clock(start.cut_text(" to ").0.cut_text(" UTC").0)
 }
 
 fn around(text: Str, separator: Str) -> (Str, Str) {
@@ -133,12 +157,7 @@ fn read_slot(date: Date, text: Str, zone: Zone) -> Occurrence {
 // Returns the moment of a local time, which has to have an offset unless it happens only once.
 fn read_time(midnight: Moment, text: Str, zone: Zone) -> Moment {
   (clock, offset) = text.cut_text(" UTC")
-  (digits, half) = clock.cut(' ')
-  var since_midnight = read_length(digits)
-  if half is not none and digits.starts_with("12:") { since_midnight -= 12h }
-  if half == "pm" { since_midnight += 12h }
-
-  wall = midnight + since_midnight
+  wall = midnight + read_clock(clock)
   moments = moments_showing(wall, zone)
   if offset is some(signed) {
     moment = wall - read_length(signed[1..]) * (if signed.starts_with("-") { -1 } else { 1 })
@@ -148,6 +167,14 @@ fn read_time(midnight: Moment, text: Str, zone: Zone) -> Moment {
 
   expect moments.size == 1
   moments[0]
+}
+
+fn read_clock(clock: Str) -> Duration {
+  (digits, half) = clock.cut(' ')
+  var since_midnight = read_length(digits)
+  if half is not none and digits.starts_with("12:") { since_midnight -= 12h }
+  if half == "pm" { since_midnight += 12h }
+  since_midnight
 }
 
 fn read_length(text: Str) -> Duration {
