@@ -12,3 +12,13 @@
 4. If a zone's abbreviation could mean two things, I'm given its offset.
 5. I'm told my own weekday, and I'm told when the event ends on another day.
 6. The time that's given as usual is the one that I'll see most often.
+
+## Other rules that a user would notice
+- Lines are in the order of their first places, and places with the same label are named together.
+- An occurrence is an exception if its start, its end or the offsets that it carries differ from the usual ones. A different weekday at the usual time is just another date.
+- If two times are equally common, the usual one is the one that occurs first.
+- If a time repeats in just one of a line's places, the whole line is given its offset.
+- An exception is told as a move across midnight only if it's within 6 hours of the usual time.
+- "1 hour earlier than usual" compares what the local clock shows. It doesn't say whose clocks changed, or whether the organizer moved the call.
+- Dates become a run ("Tuesdays from … to …") only if that's shorter than listing them. A run skips at most two dates in a row, and a monthly series has no run of its own.
+- Names are compared without regard to case or surrounding spaces, and a name that's given twice with the same label is listed once. If a name has a comma, slashes separate it from those beside it.

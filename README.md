@@ -1,2 +1,66 @@
 # manyplaces
-Announces an event or a series to people in several time zones.
+Announces an event or a series to people in several time zones. Places whose clocks agree share a line, each line gives its usual local time, and the weeks that differ are gathered into exceptions.
+
+    Design review
+    New York and Toronto (EST/EDT): Tuesdays from 2 Mar to 20 Apr 2027 at 10:00–11:00
+    London (GMT/BST, UTC+0/+1); Lisbon (WET/WEST): Tuesdays from 2 Mar to 20 Apr 2027 at 15:00–16:00
+      Except Tue 16 Mar and Tue 23 Mar 2027: 14:00–15:00, starting 1 hour earlier than usual
+    Bengaluru (IST, UTC+5:30): Tuesdays from 2 Mar to 20 Apr 2027 at 19:30–20:30
+      Except Tue 2 Mar and Tue 9 Mar 2027: 20:30–21:30, starting 1 hour later than usual
+    Tokyo (JST): Tuesdays from 2 Mar to 20 Apr 2027 at 23:00–00:00 (ends the next day)
+      Except Tue 2 Mar and Tue 9 Mar 2027: moved to Wed 3 Mar and Wed 10 Mar 2027 at 00:00–01:00, starting 1 hour later than usual
+
+That's from demo/main.stet. The dates after `Except` don't have the usual time, and those after `Also` are extra. A time carries its offset, as in `01:30 UTC+1`, if it happens twice or the clocks change during the event.
+
+## Using it
+Add this folder to your program with `stet add DIR local/manyplaces`. The package reads no clock and no file.
+
+```stet
+import local/manyplaces { Occurrence, Place, Wording, announce }
+import time { Date }
+import tzdata
+
+fn city(name: Str, zone_name: Str) -> Place {
+  Place { name, zone: tzdata.load(zone_name) else panic("the tz database has this zone") }
+}
+
+fn main() {
+  start = Date { year: 2027, month: 3, day: 2 }.start_of_day() + 14h  // In UTC.
+  places = [city("Paris", "Europe/Paris"), city("Rome", "Europe/Rome"), city("Tokyo", "Asia/Tokyo")]
+  Console.print(announce([Occurrence { start, end: start + 90m }], places, Wording { hours: :twelve }))
+}
+```
+
+    Paris and Rome (CET): Tue 2 Mar 2027 at 3:00 pm–4:30 pm
+    Tokyo (JST): Tue 2 Mar 2027 at 11:00 pm–12:30 am (ends the next day)
+
+An occurrence's `end` can be left out. To supply a place's offset changes yourself, make its zone with `Zone.from_changes`, as the demo does.
+
+| `Wording` | Choices, with the default first |
+|-|-|
+| `title` | None, or a first line |
+| `hours` | `:twenty_four` (14:00), `:twelve` (2:00 pm) |
+| `dates` | `:day_first` (2 Mar 2027), `:month_first` (Mar 2, 2027), `:iso` (2027-03-02) |
+| `names` | `:short` (Tue 2 Mar), `:full` (Tuesday 2 March) |
+| `zones` | `:abbreviations` (JST), `:offsets` (UTC+9), `:hidden` |
+
+The words are English. For another language or layout, `summarize(occurrences, places)` returns the lines as data. Each `Line` has the positions of its `places`, its `usual` timing and its `exceptions`, and each timing has a `slot` of local times and a list of local `dates`.
+
+Both calls fail with a `Problem`, which prints as a sentence, if:
+- there are no occurrences, or no places
+- an occurrence ends before it starts, has a fraction of a second, or is outside the years 2 to 9997
+- a name is blank, or a name or the title has a line break or another control character
+- two places have the same name, and their clocks differ
+
+## What's proved
+These hold for the lines that `summarize` returns, which `announce` then words. They rely on the claims of Stet's `zone` and `time` libraries.
+- For each place, the usual timing and the exceptions give the start and end of every occurrence exactly, and give nothing else.
+- Each time either carries the right offset, or is one that the place's clocks show only once.
+- Each place is on one line. Two places share it if, and only if, their clocks agree at the start and the end of every occurrence.
+- No exception has more dates than the usual timing, and no slot is split between two timings.
+- Valid occurrences and names are never refused, except for a clash of names. What counts as a valid name, and as a clash, is only tested.
+
+## What's only tested
+Everything about the text is only tested: runs of dates, `Except` and `Also`, weekdays, next-day marks, and the printing of times and offsets. A separate reader, which knows only the calendar and one place's clock, has to get every occurrence back from it. That's tried on generated series and zones in generated wordings, and on every zone in the tz database.
+
+So is the rule that an abbreviation with two meanings carries its offset. Only those on a short list in labels.stet are ever shown without one, and a test finds no second meaning for them in the tz database from 1970 to 2029.
