@@ -36,3 +36,8 @@ test "a name has to be visible and stay on its line" {
   name = each("", " \u{a0}", "Rio\nLima: 09:00", "Rio\u{202e}")
   expect check_places([place, Place { ..place, name }]) fails :bad_name(1)
 }
+
+test "a problem says which item is at fault" {
+  expect "{Problem.ends_before_start(3)}" == "occurrence 3 ends before it starts"
+  expect "{Problem.name_clash(1)}" == "place 1 has the same name as a place whose clocks differ"
+}

@@ -80,6 +80,8 @@ fn fit(days: [DayNumber], rhythm: Rhythm) -> Schedule {
 
   var from = 0
   while from < candidates.size {
+    decreases candidates.size - from
+
     (run, count) = longest_run(candidates[from..], rhythm)
     if 2 + run.skipped.size < count {
       schedule.runs.push(run)
@@ -97,6 +99,7 @@ fn fit(days: [DayNumber], rhythm: Rhythm) -> Schedule {
 // Returns the longest run that these days begin with, and how many of them it has.
 fn longest_run(days: [DayNumber], rhythm: Rhythm) -> (Run, Size) {
   require not days.is_empty()
+  claim 1 <= result.1 <= days.size
 
   var run = Run { first: days[0], last: days[0] }
   for at in 1..days.size {
