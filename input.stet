@@ -1,7 +1,6 @@
 // What a caller supplies, and the reasons for which it can be refused.
 
 import time
-import unicode
 import zone { Zone }
 
 // One time that the event takes place. If it has no end, only its start is announced.
@@ -42,9 +41,13 @@ pub Problem is Shown {
 const earliest = time.Date { year: 2, month: 1, day: 1 }.start_of_day()
 const too_late = time.Date { year: 9998, month: 1, day: 1 }.start_of_day()
 
+pub spec fn is_in_range(moment: Moment) -> Bool { earliest <= moment < too_late }
+
 pub spec fn is_announceable(moment: Moment) -> Bool {
-  earliest <= moment < too_late and moment.micros() % 1_000_000 == 0
+  is_in_range(moment) and moment.micros() % 1_000_000 == 0
 }
+
+pub spec fn Occurrence.last_moment(self) -> Moment { @end else @start }
 
 pub spec fn Occurrence.is_valid(self) -> Bool {
   is_announceable(@start) and if @end is some(end) { is_announceable(end) and @start <= end }
@@ -76,7 +79,11 @@ pub fn check_places(places: [Place]) fails Problem {
   }
 }
 
-pub fn is_good_name(name: Str) -> Bool { not unicode.trim(name).is_empty() and is_one_line(name) }
+pub fn is_good_name(name: Str) -> Bool {
+  claim result == ((any c in name.chars { not c.is_space() }) and is_one_line(name))
+
+  name.chars.any(c => not c.is_space()) and is_one_line(name)
+}
 
 pub fn check_title(title: Str) fails Problem {
   if not is_one_line(title) { fail :bad_title }
@@ -84,4 +91,8 @@ pub fn check_title(title: Str) fails Problem {
 
 // A line break would look like another line of the announcement, and a mark that changes
 // the direction of text could swap a start with an end.
-fn is_one_line(text: Str) -> Bool { not text.chars.any(c => c.is_unsafe_to_print()) }
+pub fn is_one_line(text: Str) -> Bool {
+  claim result == every c in text.chars { not c.is_unsafe_to_print() }
+
+  not text.chars.any(c => c.is_unsafe_to_print())
+}

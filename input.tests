@@ -38,6 +38,12 @@ test "a name has to be visible and stay on its line" {
 }
 
 test "a problem says which item is at fault" {
+  expect "{Problem.no_occurrences}" == "there are no occurrences to announce"
+  expect "{Problem.no_places}" == "there are no places to announce to"
+  expect "{Problem.fraction_of_second(2)}" == "occurrence 2 doesn't start and end on whole seconds"
+  expect "{Problem.out_of_range(4)}" == "occurrence 4 is outside the years 2 to 9997"
+  expect "{Problem.bad_name(5)}" == "the name of place 5 is blank or has a control character"
+  expect "{Problem.bad_title}" == "the title has a control character"
   expect "{Problem.ends_before_start(3)}" == "occurrence 3 ends before it starts"
   expect "{Problem.name_clash(1)}" == "place 1 has the same name as a place whose clocks differ"
 }

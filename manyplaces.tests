@@ -7,6 +7,19 @@ test "a name may be given twice only for clocks that agree" {
   expect summarize(spring_calls(), [oregon, maine]) fails :name_clash(1)
 }
 
+test "a clash is found past other lines, however the name's accents were typed" {
+  first = Place { ..city("America/Costa_Rica"), name: "San Jos\u{e9}" }
+  second = Place { ..city("America/Los_Angeles"), name: "SAN JOSE\u{301}" }
+  places = [city("Asia/Tokyo"), first, city("Europe/Rome"), second]
+  expect announce(spring_calls(), places) fails :name_clash(3)
+}
+
+test "one name for two zones is accepted until their clocks part" {
+  places = ["America/Denver", "America/Phoenix"].map(name => Place { ..city(name), name: "Office" })
+  expect summarize(spring_calls()[..2], places).size == 1
+  expect summarize(spring_calls()[..3], places) fails :name_clash(1)
+}
+
 test "bad input is refused before anything is worked out" {
   expect summarize([], [city("Asia/Tokyo")]) fails :no_occurrences
   expect summarize(spring_calls(), []) fails :no_places
