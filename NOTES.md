@@ -8,7 +8,7 @@
 ## Rules that must always hold
 1. If I follow my place's line, I turn up for every occurrence at the right time, I know when it ends, and I never turn up for one that isn't there.
 2. My place is on exactly one line. It shares that line with the places whose clocks agree with mine at every occurrence, and with no others.
-3. If my clock shows a stated time twice that night, I'm given its offset.
+3. If my clock shows a stated time twice that night, I'm given its offset. If a clock change would make two bare times suggest the wrong length, I'm given both offsets.
 4. If a zone's abbreviation could mean two things, I'm given its offset.
 5. I'm told my own weekday, and I'm told when the event ends on another day.
 6. The time that's given as usual is the one that I'll see most often.

@@ -10,7 +10,7 @@ Announces an event or a series to people in several time zones. Places whose clo
     Tokyo (JST): Tuesdays from 2 Mar to 20 Apr 2027 at 23:00–00:00 (ends the next day)
       Except Tue 2 Mar and Tue 9 Mar 2027: moved to Wed 3 Mar and Wed 10 Mar 2027 at 00:00–01:00, starting 1 hour later than usual
 
-That's from demo/main.stet. The dates after `Except` don't have the usual time, and those after `Also` are extra. A time carries its offset, as in `01:30 UTC+1`, if it happens twice or the clocks change during the event.
+That's from demo/main.stet. The dates after `Except` don't have the usual time, and those after `Also` are extra. A time carries its offset, as in `01:30 UTC+1`, if it happens twice, or if the clocks change during the event and haven't changed back by its end.
 
 ## Using it
 Add this folder to your program with `stet add DIR local/manyplaces`. The package reads no clock and no file.

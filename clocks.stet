@@ -23,7 +23,7 @@ pub fn localize(occurrence: Occurrence, zones: [Zone]) -> LocalOccurrence {
   proved require occurrence.is_valid()
   proved require every each in zones { agree_on(occurrence, each, zones[0]) }
 
-  claim every each in zones { states(each, result.date, result.slot, occurrence) }
+  claim states_to_all(zones, result.date, result.slot, occurrence)
 
   // If the clocks change partway, two bare times would suggest the wrong length.
   clocks_change = occurrence.end is some(moment)
@@ -42,6 +42,7 @@ fn read_clocks(moment: Moment, zones: [Zone], wants_offset: Bool) -> (Date, Cloc
   proved require every each in zones { shown(each, moment) == shown(zones[0], moment) }
 
   claim every each in zones { pins_down(each, result.0.day_number(), result.1, moment) }
+  claim (result.1.offset is not none) == (wants_offset or repeats_in_any(zones, moment))
 
   wall = zones[0].to_local(moment)
 
@@ -80,5 +81,32 @@ pub spec fn states(zone: Zone, date: Date, slot: Slot, occurrence: Occurrence) -
     and (slot.end is none) == (occurrence.end is none)
     and if slot.end is some(end) and occurrence.end is some(moment) {
       pins_down(zone, date.day_number() + end.days_later, end.clock, moment)
+    }
+}
+
+// Whether some zone's clocks show the same at another moment as they do at this one.
+pub spec fn repeats_in_any(zones: [Zone], moment: Moment) -> Bool {
+  any zone in zones {
+    any other: Moment {
+      other != moment and shown(zone, other) == shown(zone, moment)
+    }
+  }
+}
+
+// Whether some zone's clocks move on by more or less than the occurrence really lasts.
+pub spec fn has_misleading_length(zones: [Zone], occurrence: Occurrence) -> Bool {
+  occurrence.end is some(end) and any zone in zones {
+    shown(zone, end) - shown(zone, occurrence.start) != end.micros() - occurrence.start.micros()
+  }
+}
+
+// Whether a date and a slot mean exactly this occurrence in all these zones, with an offset on each
+// time that could mislead and on no other.
+pub spec fn states_to_all(zones: [Zone], date: Date, slot: Slot, occurrence: Occurrence) -> Bool {
+  misleads = has_misleading_length(zones, occurrence)
+  (every zone in zones { states(zone, date, slot, occurrence) })
+    and (slot.start.offset is not none) == (misleads or repeats_in_any(zones, occurrence.start))
+    and if slot.end is some(end) and occurrence.end is some(moment) {
+      (end.clock.offset is not none) == (misleads or repeats_in_any(zones, moment))
     }
 }

@@ -47,6 +47,12 @@ test "if the clocks go forward partway, both times have their offsets" {
   expect found.slot.end == End { days_later: 0, clock: with_offset("02:30", 3600) }
 }
 
+test "if the clocks change and change back, bare times give the right length" {
+  found = local(lasting(24h * 365, "2027-01-01 09:00"), ["Europe/London"])
+  expect found.slot
+    == Slot { start: bare("09:00"), end: End { days_later: 365, clock: bare("09:00") } }
+}
+
 // Until 2011, Newfoundland's clocks went back at one minute past midnight.
 test "an event can end on the day before it starts" {
   found = local(lasting(15m, "2010-11-07 02:30"), ["America/St_Johns"])

@@ -2,7 +2,7 @@
 
 import time { Date }
 import zone { OffsetSeconds, Zone }
-import ./clocks { LocalOccurrence, Slot, agree_on, states }
+import ./clocks { LocalOccurrence, Slot, agree_on, states_to_all }
 import ./input { Occurrence, Place }
 
 // A slot, and the local dates on which an occurrence starts in it. The dates are in order.
@@ -93,7 +93,7 @@ fn gather(occurrences: [Occurrence], zones: [Zone]) -> List<Timing> {
   proved require every each in occurrences { each.is_valid() }
   proved require zones.size > 0 and every zone in zones { agree(occurrences, zone, zones[0]) }
 
-  claim every zone in zones { reproduces(result, zone, occurrences) }
+  claim reproduces(result, zones, occurrences)
   claim is_gathered(result)
 
   locals = occurrences.map(each => clocks.localize(each, zones))
@@ -151,24 +151,29 @@ pub spec fn is_grouped(groups: [List<Size>], occurrences: [Occurrence], places: 
     }
 }
 
-// Whether the timings state every occurrence to someone in the zone, and state nothing else.
-pub spec fn reproduces(timings: [Timing], zone: Zone, occurrences: [Occurrence]) -> Bool {
+// Whether the timings state every occurrence to the people in these zones, and state nothing else.
+pub spec fn reproduces(timings: [Timing], zones: [Zone], occurrences: [Occurrence]) -> Bool {
   (every each in occurrences {
     any timing in timings {
-      any date in timing.dates { states(zone, date, timing.slot, each) }
+      any date in timing.dates { states_to_all(zones, date, timing.slot, each) }
     }
   })
     and every timing in timings {
       every date in timing.dates {
-        any each in occurrences { states(zone, date, timing.slot, each) }
+        any each in occurrences { states_to_all(zones, date, timing.slot, each) }
       }
     }
 }
 
+pub spec fn zones_at(positions: [Size], places: [Place]) -> [Zone] {
+  require every at in positions { at < places.size }
+
+  positions.map(at => places[at].zone)
+}
+
 pub spec fn Line.is_exact(self, occurrences: [Occurrence], places: [Place]) -> Bool {
-  every at in @places {
-    at < places.size and reproduces([@usual] + @exceptions, places[at].zone, occurrences)
-  }
+  (every at in @places { at < places.size })
+    and reproduces([@usual] + @exceptions, zones_at(@places, places), occurrences)
 }
 
 pub spec fn Line.has_commonest_as_usual(self) -> Bool {
