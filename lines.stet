@@ -23,7 +23,15 @@ pub fn arrange(occurrences: [Occurrence], places: [Place]) -> List<Line> {
   }
 
   in_order = occurrences.sorted_by(sort_key)
-  lines = group_places(in_order, places).map(group => line_for(group, in_order, places))
+  groups = group_places(in_order, places)
+  lines = groups.map(group => line_for(group, in_order, places))
+  prove lines.map(line => line.places) == groups
+  prove every a in places {
+    every b in places {
+      agree(in_order, a.zone, b.zone) == agree(occurrences, a.zone, b.zone)
+    }
+  }
+
   prove every line in lines { line.is_exact(occurrences, places) } by {
     order_is_ignored(line, in_order, occurrences, places)
   }
@@ -132,10 +140,12 @@ pub spec fn agree(occurrences: [Occurrence], a: Zone, b: Zone) -> Bool {
   every each in occurrences { agree_on(each, a, b) }
 }
 
-// Whether each place is in one group, with just the places that agree with it.
+// Whether each place is listed once, in a group with just the places that agree with it.
 pub spec fn is_grouped(groups: [List<Size>], occurrences: [Occurrence], places: [Place]) -> Bool {
   (every group in groups {
-    group.size > 0 and every at in group { at < places.size }
+    group.size > 0
+      and (every at in group { at < places.size })
+      and every k in 1..group.size { group[k - 1] < group[k] }
   })
     and (every at in 0..places.size {
       any group in groups { group.has(at) }
@@ -184,7 +194,8 @@ pub spec fn Line.has_commonest_as_usual(self) -> Bool {
 // Whether each slot's dates are together in one timing, in order and with none repeated.
 pub spec fn is_gathered(timings: [Timing]) -> Bool {
   every i, timing in timings {
-    (every j in 0..i { timings[j].slot != timing.slot })
+    timing.dates.size > 0
+      and (every j in 0..i { timings[j].slot != timing.slot })
       and every j in 1..timing.dates.size { timing.dates[j - 1] < timing.dates[j] }
   }
 }
