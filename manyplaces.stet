@@ -7,6 +7,7 @@ import ./clocks
 import ./input
 import ./labels
 import ./lines
+import ./outlines
 import ./wording as words
 
 pub type Occurrence = input.Occurrence
@@ -46,7 +47,8 @@ pub fn announce(occurrences: [Occurrence], places: [Place], wording: Wording = W
   var rows = List<Text>()
   if not wording.title.is_empty() { rows.push(wording.title) }
   for line in summary {
-    rows.push("{labels.heading(line.places, places, zone_labels)}: {wording.times(line)}")
+    times = wording.times(outlines.outline(line))
+    rows.push("{labels.heading(line.places, places, zone_labels)}: {times}")
   }
 
   rows.join("\n")

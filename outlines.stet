@@ -10,11 +10,14 @@ import ./schedules { Schedule, weekday }
 // the difference takes it across midnight.
 pub data Shift { seconds_later: Int, days_later: Int }
 
-// Occurrences in another slot. They replace dates of the headline if they have a shift, and are in
-// addition to them if not.
-pub data Departure { slot: Slot, days: List<DayNumber>, shift: Shift? }
+// The dates of the headline that a departure takes the place of.
+pub data Replaced { dates: Schedule, shift: Shift }
 
-pub data Outline { headline: Schedule, departures: List<Departure> }
+// Occurrences in another slot. They're in addition to the headline's if they replace nothing.
+pub data Departure { slot: Slot, dates: Schedule, replaced: Replaced? }
+
+// Every date and time that a line is told with, so that wording it involves no more decisions.
+pub data Outline { headline: Schedule, usual: Slot, departures: List<Departure> }
 
 const seconds_in_day = 86_400
 
@@ -37,15 +40,29 @@ pub fn outline(line: Line) -> Outline {
       if vacant.swap_remove(day - shift.days_later) { replacing.push(day) } else { added.push(day) }
     }
 
-    slot = timing.slot
     if not replacing.is_empty() {
-      replacements.push(Departure { slot, days: replacing, shift })
+      replacements.push(replacement(timing.slot, replacing, shift))
     }
 
-    if not added.is_empty() { additions.push(Departure { slot, days: added, shift: none }) }
+    if not added.is_empty() { additions.push(addition(timing.slot, added)) }
   }
 
-  Outline { headline, departures: replacements + additions }
+  Outline { headline, usual: line.usual.slot, departures: replacements + additions }
+}
+
+fn replacement(slot: Slot, days: [DayNumber], shift: Shift) -> Departure {
+  dates = schedules.describe(days)
+  crossed_out = if shift.days_later == 0 {
+    dates
+  } else {
+    schedules.describe(days.map(day => day - shift.days_later))
+  }
+
+  Departure { slot, dates, replaced: Replaced { dates: crossed_out, shift } }
+}
+
+fn addition(slot: Slot, days: [DayNumber]) -> Departure {
+  Departure { slot, dates: schedules.describe(days), replaced: none }
 }
 
 // Exceptions may be part of the usual series, or a series of their own on other weekdays. This

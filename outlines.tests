@@ -4,7 +4,7 @@ import ./samples { calls, city, lasting, spring_calls }
 import ./wording { Wording }
 
 fn told(occurrences: [Occurrence], zone_name: Str) -> Text {
-  Wording {}.times(lines.arrange(occurrences, [city(zone_name)])[0])
+  Wording {}.times(outline(lines.arrange(occurrences, [city(zone_name)])[0]))
 }
 
 test "the weeks of a clock change replace dates of the series" {

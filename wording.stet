@@ -3,8 +3,7 @@
 import time { Date, DayNumber, TimeOfDay }
 import zone { OffsetSeconds }
 import ./clocks { ClockTime, Slot }
-import ./lines { Line }
-import ./outlines { Departure }
+import ./outlines { Departure, Outline }
 import ./schedules { Rhythm, Run, Schedule, Weekday }
 
 pub type HourStyle = twenty_four | twelve
@@ -37,25 +36,25 @@ pub fn join_with_and(items: [Text]) -> Text {
 }
 
 // Returns the row that follows a line's places, and then an indented row for each exception.
-internal fn Wording.times(self, line: Line) -> Text {
-  outline = outlines.outline(line)
-  var text = "{@schedule(outline.headline)} at {@slot(line.usual.slot)}"
+internal fn Wording.times(self, outline: Outline) -> Text {
+  var text = "{@schedule(outline.headline)} at {@slot(outline.usual)}"
   for departure in outline.departures { text.add("\n  {@departure(departure)}") }
   text
 }
 
 fn Wording.departure(self, departure: Departure) -> Text {
-  dates = @schedule(schedules.describe(departure.days))
   times = @slot(departure.slot)
-  shift = departure.shift else return "Also {dates}: {times}"
-  if shift.days_later == 0 {
-    return "Except {dates}: {times}{shift_mark(shift.seconds_later)}"
-  }
+  replaced = departure.replaced else return "Also {@schedule(departure.dates)}: {times}"
 
   // The dates after "Except" are always the ones to cross out. In a daily series, the dates that
   // they move to may have a usual occurrence too.
-  replaced = @schedule(schedules.describe(departure.days.map(day => day - shift.days_later)))
-  "Except {replaced}: moved to {dates} at {times}{shift_mark(shift.seconds_later)}"
+  move = if replaced.shift.days_later == 0 {
+    ""
+  } else {
+    "moved to {@schedule(departure.dates)} at "
+  }
+
+  "Except {@schedule(replaced.dates)}: {move}{times}{shift_mark(replaced.shift.seconds_later)}"
 }
 
 fn shift_mark(seconds_later: Int) -> Text {
