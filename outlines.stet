@@ -4,7 +4,7 @@
 import time { DayNumber }
 import ./clocks { Slot }
 import ./lines { Line, Timing }
-import ./schedules { Schedule, weekday }
+import ./schedules { Schedule, is_ascending, weekday }
 
 // How an exception's start compares with the usual one that it replaces. `days_later` is 1 or -1 if
 // the difference takes it across midnight.
@@ -26,6 +26,8 @@ const seconds_in_day = 86_400
 const max_seconds_across_midnight = 6 * 3600
 
 pub fn outline(line: Line) -> Outline {
+  proved require line.has_commonest_as_usual()
+
   usual_days = Set.of(days_of(line.usual))
   headline = choose_headline(line, usual_days)
 
@@ -36,7 +38,12 @@ pub fn outline(line: Line) -> Outline {
   for timing in line.exceptions {
     shift = shift_between(line.usual.slot, timing.slot)
     var replacing = List<DayNumber>(), added = List<DayNumber>()
-    for day in days_of(timing) {
+    days = days_of(timing)
+    for at, day in days {
+      invariant is_ascending(replacing) and is_ascending(added)
+      invariant (every each in replacing { days[..at].has(each) })
+        and every each in added { days[..at].has(each) }
+
       if vacant.swap_remove(day - shift.days_later) { replacing.push(day) } else { added.push(day) }
     }
 
@@ -51,6 +58,8 @@ pub fn outline(line: Line) -> Outline {
 }
 
 fn replacement(slot: Slot, days: [DayNumber], shift: Shift) -> Departure {
+  proved require is_ascending(days)
+
   dates = schedules.describe(days)
   crossed_out = if shift.days_later == 0 {
     dates
@@ -62,12 +71,16 @@ fn replacement(slot: Slot, days: [DayNumber], shift: Shift) -> Departure {
 }
 
 fn addition(slot: Slot, days: [DayNumber]) -> Departure {
+  proved require is_ascending(days)
+
   Departure { slot, dates: schedules.describe(days), replaced: none }
 }
 
 // Exceptions may be part of the usual series, or a series of their own on other weekdays. This
 // tries both readings, and keeps the shorter.
 fn choose_headline(line: Line, usual_days: Set<DayNumber>) -> Schedule {
+  proved require line.has_commonest_as_usual()
+
   replaceable: List<DayNumber> = line.exceptions.flat_map(timing => {
     shift = shift_between(line.usual.slot, timing.slot)
     days_of(timing).map(day => day - shift.days_later)
@@ -101,4 +114,11 @@ fn shift_between(usual: Slot, other: Slot) -> Shift {
   Shift { seconds_later: seconds + days_later * seconds_in_day, days_later }
 }
 
-fn days_of(timing: Timing) -> List<DayNumber> { timing.dates.map(date => date.day_number()) }
+fn days_of(timing: Timing) -> List<DayNumber> {
+  proved require every i in 1..timing.dates.size { timing.dates[i - 1] < timing.dates[i] }
+
+  claim is_ascending(result)
+  claim result == timing.dates.map(date => date.day_number())
+
+  timing.dates.map(date => date.day_number())
+}

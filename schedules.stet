@@ -1,6 +1,6 @@
 // Finds a short way to describe a set of dates exactly, such as "Tuesdays from 2 Mar to 20 Apr".
 
-import time { DayNumber }
+import time { Date, DayNumber }
 
 // From 1 for Monday to 7 for Sunday.
 pub type Weekday = Int where 1 <= it <= 7
@@ -21,13 +21,22 @@ const daily = Rhythm { weekdays: [1, 2, 3, 4, 5, 6, 7], step: 1 }
 const max_skipped_in_a_row = 2
 
 // Day 0 was a Thursday.
-pub fn weekday(day: Int) -> Weekday { (day.floor_mod(7) + 3) % 7 + 1 }
+pub fn weekday(day: Int) -> Weekday {
+  claim if DayNumber.of(day) is some(number) { result == Date.from_day_number(number).weekday() }
 
-// Returns the shortest schedule that it can find for these days, which have to be in order and all
-// different.
+  (day.floor_mod(7) + 3) % 7 + 1
+}
+
+// Returns the shortest schedule that it can find for these days.
 pub fn describe(days: [DayNumber]) -> Schedule {
+  proved require is_ascending(days)
+
+  claim result.has_exactly(days) and result.is_tidy()
+
   var best = Schedule { rhythm: daily, others: days }
   for rhythm in likely_rhythms(days) {
+    invariant best.has_exactly(days) and best.is_tidy()
+
     schedule = fit(days, rhythm)
     if schedule.length() < best.length() { best = schedule }
   }
@@ -36,9 +45,15 @@ pub fn describe(days: [DayNumber]) -> Schedule {
 }
 
 pub fn Rhythm.days_of(self, run: Run) -> List<DayNumber> {
+  claim every day: DayNumber { result.has(day) == @meets_on(run, day) }
+
   skipped = Set.of(run.skipped)
   var days = List<DayNumber>(), day: Int = run.first
   while day <= run.last {
+    invariant day >= run.first and (day - run.first) % @step == 0
+    invariant every each: DayNumber { days.has(each) == (each < day and @meets_on(run, each)) }
+
+    proof no_step_between(run.first, day, @step)
     if @weekdays.has(weekday(day)) and not skipped.has(day) { days.push(day) }
     day += @step
   }
@@ -53,6 +68,8 @@ pub fn Schedule.length(self) -> Int {
 }
 
 fn likely_rhythms(days: [DayNumber]) -> List<Rhythm> {
+  claim every rhythm in result { rhythm.is_sayable() }
+
   var rhythms: List<Rhythm> = [daily]
   weekdays = commonest_first(days.map(day => weekday(day)))
   for count in 1..=weekdays.size {
@@ -68,12 +85,20 @@ fn likely_rhythms(days: [DayNumber]) -> List<Rhythm> {
 }
 
 fn commonest_first<T: Key + Copy + Owned>(items: [T]) -> List<T> {
+  claim every i in 0..result.size {
+    every j in 0..i { result[j] != result[i] }
+  }
+
   var counts = Map<T, Int>()
   for item in items { counts.increment(item) }
   counts.entry_list().sorted_by(entry => -entry.value).map(entry => entry.key)
 }
 
 fn fit(days: [DayNumber], rhythm: Rhythm) -> Schedule {
+  proved require is_ascending(days) and rhythm.is_sayable()
+
+  claim result.has_exactly(days) and result.is_tidy()
+
   var schedule = Schedule { rhythm }
   schedule.others = days.filter(day => not rhythm.weekdays.has(weekday(day)))
   candidates = days.filter(day => rhythm.weekdays.has(weekday(day)))
@@ -81,6 +106,24 @@ fn fit(days: [DayNumber], rhythm: Rhythm) -> Schedule {
   var from = 0
   while from < candidates.size {
     decreases candidates.size - from
+    invariant 0 <= from <= candidates.size and schedule.rhythm == rhythm
+    invariant every day: DayNumber {
+      schedule.has(day) == (days.has(day) and not candidates[from..].has(day))
+    }
+
+    invariant every run in schedule.runs {
+      rhythm.is_tidy(run) and every day in candidates[from..] { run.last < day }
+    }
+
+    invariant every i, run in schedule.runs {
+      every j in 0..i { schedule.runs[j].last < run.first }
+    }
+
+    invariant every i, day in schedule.others {
+      every j in 0..i { schedule.others[j] != day }
+    }
+
+    invariant every day in schedule.others { not schedule.has_in_a_run(day) }
 
     (run, count) = longest_run(candidates[from..], rhythm)
     if 2 + run.skipped.size < count {
@@ -99,11 +142,20 @@ fn fit(days: [DayNumber], rhythm: Rhythm) -> Schedule {
 // Returns the longest run that these days begin with, and how many of them it has.
 fn longest_run(days: [DayNumber], rhythm: Rhythm) -> (Run, Size) {
   require not days.is_empty()
+  proved require is_ascending(days) and every day in days { rhythm.weekdays.has(weekday(day)) }
+
   claim 1 <= result.1 <= days.size
+  claim result.0.first == days[0] and result.0.last == days[result.1 - 1]
+  claim every day: DayNumber { rhythm.meets_on(result.0, day) == days[..result.1].has(day) }
+  claim rhythm.is_tidy(result.0)
 
   var run = Run { first: days[0], last: days[0] }
   for at in 1..days.size {
+    invariant run.first == days[0] and run.last == days[at - 1] and rhythm.is_tidy(run)
+    invariant every day: DayNumber { rhythm.meets_on(run, day) == days[..at].has(day) }
+
     skipped = rhythm.skipped_between(run.last, days[at]) else return (run, at)
+    proof same_steps(run.first, run.last, rhythm.step)
     run.skipped.extend(skipped)
     run.last = days[at]
   }
@@ -114,12 +166,91 @@ fn longest_run(days: [DayNumber], rhythm: Rhythm) -> (Run, Size) {
 // Returns the days that a run would skip to get from one day to a later one. Returns none if they
 // are too many, or if its steps miss the later day.
 fn Rhythm.skipped_between(self, from: DayNumber, to: DayNumber) -> List<DayNumber>? {
+  claim if result is some(skipped) {
+    (to - from) % @step == 0 and is_ascending(skipped) and every day: DayNumber {
+      skipped.has(day) == (from < day < to and @lands_on(from, day))
+    }
+  }
+
   var skipped = List<DayNumber>(), day = from + @step
   while day < to {
+    invariant day > from and (day - from) % @step == 0 and is_ascending(skipped)
+    invariant every each: DayNumber {
+      skipped.has(each) == (from < each < day and each < to and @lands_on(from, each))
+    }
+
+    proof no_step_between(from, day, @step)
     if @weekdays.has(weekday(day)) { skipped.push(day) }
     if skipped.size > max_skipped_in_a_row { return none }
     day += @step
   }
 
   if day == to { skipped } else { none }
+}
+
+// The claims are written in terms of these definitions, which are never compiled.
+
+pub spec fn is_ascending(days: [DayNumber]) -> Bool {
+  every i in 0..days.size {
+    every j in 0..i { days[j] < days[i] }
+  }
+}
+
+// Whether the rhythm has this day, if it's counted from `first`.
+pub spec fn Rhythm.lands_on(self, first: DayNumber, day: DayNumber) -> Bool {
+  @weekdays.has(weekday(day)) and (day - first) % @step == 0
+}
+
+pub spec fn Rhythm.meets_on(self, run: Run, day: DayNumber) -> Bool {
+  run.first <= day <= run.last and @lands_on(run.first, day) and not run.skipped.has(day)
+}
+
+pub spec fn Schedule.has_in_a_run(self, day: DayNumber) -> Bool {
+  any run in @runs { @rhythm.meets_on(run, day) }
+}
+
+// Whether a reader of the schedule would put this day in their diary.
+pub spec fn Schedule.has(self, day: DayNumber) -> Bool { @others.has(day) or @has_in_a_run(day) }
+
+pub spec fn Schedule.has_exactly(self, days: [DayNumber]) -> Bool {
+  every day: DayNumber { @has(day) == days.has(day) }
+}
+
+// Whether there's a phrase for it: some different weekdays, or one weekday every few weeks.
+pub spec fn Rhythm.is_sayable(self) -> Bool {
+  @weekdays.size > 0
+    and (every i in 1..@weekdays.size { @weekdays[i - 1] < @weekdays[i] })
+    and (@step == 1 or (@step > 7 and @step % 7 == 0 and @weekdays.size == 1))
+}
+
+// Whether the run meets on its first and last days, and only skips days that it would have met on.
+pub spec fn Rhythm.is_tidy(self, run: Run) -> Bool {
+  @meets_on(run, run.first)
+    and @meets_on(run, run.last)
+    and is_ascending(run.skipped)
+    and every day in run.skipped { run.first < day < run.last and @lands_on(run.first, day) }
+}
+
+// Whether it can be put into words, with its days in order and none of them given twice.
+pub spec fn Schedule.is_tidy(self) -> Bool {
+  @rhythm.is_sayable()
+    and (every run in @runs { @rhythm.is_tidy(run) })
+    and (every i, run in @runs {
+      every j in 0..i { @runs[j].last < run.first }
+    })
+    and is_ascending(@others)
+    and every day in @others { not @has_in_a_run(day) }
+}
+
+proof fn no_step_between(first: Int, day: Int, step: Int) {
+  require step >= 1 and day >= first and (day - first) % step == 0
+  claim (day + step - first) % step == 0
+  claim every other in day + 1..day + step { (other - first) % step != 0 }
+}
+
+proof fn same_steps(first: Int, later: Int, step: Int) {
+  require step >= 1 and later >= first and (later - first) % step == 0
+  claim every day: DayNumber {
+    if day >= later { (day - first) % step == (day - later) % step }
+  }
 }
