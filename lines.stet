@@ -196,8 +196,12 @@ pub spec fn is_gathered(timings: [Timing]) -> Bool {
   every i, timing in timings {
     timing.dates.size > 0
       and (every j in 0..i { timings[j].slot != timing.slot })
-      and every j in 1..timing.dates.size { timing.dates[j - 1] < timing.dates[j] }
+      and timing.is_in_order()
   }
+}
+
+pub spec fn Timing.is_in_order(self) -> Bool {
+  every i in 1..@dates.size { @dates[i - 1] < @dates[i] }
 }
 
 proof fn same_offsets(occurrences: [Occurrence], a: Zone, b: Zone) {

@@ -28,25 +28,63 @@ const max_seconds_across_midnight = 6 * 3600
 pub fn outline(line: Line) -> Outline {
   proved require line.has_commonest_as_usual()
 
+  claim result.tells_exactly(line) and result.is_tidy()
+
   usual_days = Set.of(days_of(line.usual))
   headline = choose_headline(line, usual_days)
 
   // Each date of the headline that doesn't have the usual slot is replaced exactly once.
-  var vacant =
-    Set.of(headline.runs.flat_map(run => headline.rhythm.days_of(run))).difference(usual_days)
+  var vacant = vacant_days(headline, usual_days)
   var replacements = List<Departure>(), additions = List<Departure>()
-  for timing in line.exceptions {
-    shift = shift_between(line.usual.slot, timing.slot)
-    var replacing = List<DayNumber>(), added = List<DayNumber>()
-    days = days_of(timing)
-    for at, day in days {
-      invariant is_ascending(replacing) and is_ascending(added)
-      invariant (every each in replacing { days[..at].has(each) })
-        and every each in added { days[..at].has(each) }
-
-      if vacant.swap_remove(day - shift.days_later) { replacing.push(day) } else { added.push(day) }
+  for done, timing in line.exceptions {
+    invariant every day: DayNumber {
+      (vacant.has(day) or crosses_out(replacements, day))
+        == (headline.has(day) and not usual_days.has(day))
     }
 
+    invariant every day: DayNumber { not (vacant.has(day) and crosses_out(replacements, day)) }
+    invariant every day: DayNumber {
+      if vacant.has(day) {
+        every i in 0..done { not could_replace(line.exceptions[i], line.usual.slot, day) }
+      }
+    }
+
+    invariant every each in replacements {
+      each.replaced is not none and each.is_tidy(line.usual.slot)
+    }
+
+    invariant every each in additions { each.replaced is none and each.is_tidy(line.usual.slot) }
+    invariant every each in replacements {
+      any i in 0..done { each.is_part_of(line.exceptions[i]) }
+    }
+
+    invariant every each in additions {
+      any i in 0..done { each.is_part_of(line.exceptions[i]) }
+    }
+
+    invariant every i in 0..done {
+      every day: DayNumber {
+        if falls_on(line.exceptions[i], day) {
+          gives(replacements, day, line.exceptions[i].slot)
+            or gives(additions, day, line.exceptions[i].slot)
+        }
+      }
+    }
+
+    invariant every i, a in replacements {
+      every j in 0..i { a.is_apart_from(replacements[j]) }
+    }
+
+    invariant every i, a in additions {
+      every j in 0..i { a.is_apart_from(additions[j]) }
+    }
+
+    invariant every a in additions {
+      every b in replacements { a.is_apart_from(b) }
+    }
+
+    shift = shift_between(line.usual.slot, timing.slot)
+    (replacing, added) = fill(edit vacant, days_of(timing), shift)
     if not replacing.is_empty() {
       replacements.push(replacement(timing.slot, replacing, shift))
     }
@@ -57,8 +95,70 @@ pub fn outline(line: Line) -> Outline {
   Outline { headline, usual: line.usual.slot, departures: replacements + additions }
 }
 
-fn replacement(slot: Slot, days: [DayNumber], shift: Shift) -> Departure {
+fn vacant_days(headline: Schedule, usual_days: Set<DayNumber>) -> Set<DayNumber> {
+  claim every day: DayNumber {
+    result.has(day) == (headline.has_in_a_run(day) and not usual_days.has(day))
+  }
+
+  Set.of(headline.runs.flat_map(run => headline.rhythm.days_of(run))).difference(usual_days)
+}
+
+// Returns the days that each take up a vacant one, and then the rest.
+fn fill(
+  edit vacant: Set<DayNumber>,
+  days: [DayNumber],
+  shift: Shift,
+) -> (List<DayNumber>, List<DayNumber>) {
   proved require is_ascending(days)
+
+  claim is_ascending(result.0) and is_ascending(result.1)
+  claim every day: DayNumber {
+    result.0.has(day) == (days.has(day) and has_day(old vacant, day - shift.days_later))
+  }
+
+  claim every day: DayNumber {
+    result.1.has(day) == (days.has(day) and not result.0.has(day))
+  }
+
+  claim every day: DayNumber {
+    vacant.has(day)
+      == ((old vacant).has(day) and not any each in days { each == day + shift.days_later })
+  }
+
+  var replacing = List<DayNumber>(), added = List<DayNumber>()
+  for at, day in days {
+    invariant is_ascending(replacing) and is_ascending(added)
+    invariant every each: DayNumber {
+      replacing.has(each) == (days[..at].has(each) and has_day(old vacant, each - shift.days_later))
+    }
+
+    invariant every each: DayNumber {
+      added.has(each) == (days[..at].has(each) and not replacing.has(each))
+    }
+
+    invariant every each: DayNumber {
+      vacant.has(each)
+        == ((old vacant).has(each)
+          and not any other in days[..at] { other == each + shift.days_later })
+    }
+
+    if vacant.swap_remove(day - shift.days_later) { replacing.push(day) } else { added.push(day) }
+  }
+
+  (replacing, added)
+}
+
+fn replacement(slot: Slot, days: [DayNumber], shift: Shift) -> Departure {
+  proved require is_ascending(days) and days.size > 0
+
+  claim result.slot == slot
+    and result.dates.has_exactly(days)
+    and result.dates.is_tidy()
+    and not result.dates.is_empty()
+  claim result.replaced is some(replaced)
+    and replaced.shift == shift
+    and replaced.dates.is_tidy()
+    and moves_to(replaced.dates, shift.days_later, result.dates)
 
   dates = schedules.describe(days)
   crossed_out = if shift.days_later == 0 {
@@ -71,7 +171,13 @@ fn replacement(slot: Slot, days: [DayNumber], shift: Shift) -> Departure {
 }
 
 fn addition(slot: Slot, days: [DayNumber]) -> Departure {
-  proved require is_ascending(days)
+  proved require is_ascending(days) and days.size > 0
+
+  claim result.slot == slot
+    and result.dates.has_exactly(days)
+    and result.dates.is_tidy()
+    and not result.dates.is_empty()
+  claim result.replaced is none
 
   Departure { slot, dates: schedules.describe(days), replaced: none }
 }
@@ -81,10 +187,20 @@ fn addition(slot: Slot, days: [DayNumber]) -> Departure {
 fn choose_headline(line: Line, usual_days: Set<DayNumber>) -> Schedule {
   proved require line.has_commonest_as_usual()
 
-  replaceable: List<DayNumber> = line.exceptions.flat_map(timing => {
-    shift = shift_between(line.usual.slot, timing.slot)
-    days_of(timing).map(day => day - shift.days_later)
-  })
+  claim result.is_tidy()
+  claim every day: DayNumber {
+    if usual_days.has(day) {
+      result.has(day)
+    } else if result.has(day) {
+      result.has_in_a_run(day)
+        and any timing in line.exceptions { could_replace(timing, line.usual.slot, day) }
+    }
+  }
+
+  replaceable = line.exceptions.flat_map(timing => replaceable_by(timing, line.usual.slot))
+  prove every day in replaceable {
+    any timing in line.exceptions { could_replace(timing, line.usual.slot, day) }
+  }
 
   weekdays = Set.of(usual_days.map(day => weekday(day)))
   wide = headline_with(replaceable, usual_days)
@@ -92,22 +208,50 @@ fn choose_headline(line: Line, usual_days: Set<DayNumber>) -> Schedule {
   if narrow.length() < wide.length() { narrow } else { wide }
 }
 
+fn replaceable_by(timing: Timing, usual: Slot) -> List<DayNumber> {
+  proved require timing.is_in_order()
+
+  claim every day in result { could_replace(timing, usual, day) }
+
+  shift = shift_between(usual, timing.slot)
+  days_of(timing).map(day => day - shift.days_later)
+}
+
 // Returns a schedule of all the usual days, and of the replaceable ones that share a run with them.
 // Naming any other would only make the reader cross it out again.
 fn headline_with(replaceable: [DayNumber], usual_days: Set<DayNumber>) -> Schedule {
+  claim result.is_tidy()
+  claim every day: DayNumber {
+    if usual_days.has(day) {
+      result.has(day)
+    } else if result.has(day) {
+      result.has_in_a_run(day) and replaceable.has(day)
+    }
+  }
+
   var days = usual_days.keys() + replaceable
   days.sort()
   days.dedup()
 
-  whole = schedules.describe(days)
-  Schedule {
-    rhythm: whole.rhythm,
-    runs: whole.runs.filter(run => whole.rhythm.days_of(run).any(day => usual_days.has(day))),
-    others: whole.others.filter(day => usual_days.has(day)),
+  prove every day: DayNumber {
+    days.has(day) == (usual_days.has(day) or replaceable.has(day))
   }
+
+  whole = schedules.describe(days)
+  runs = whole.runs.filter(run => whole.rhythm.days_of(run).any(day => usual_days.has(day)))
+  prove every run in runs { whole.runs.has(run) }
+  prove every run in runs {
+    every day: DayNumber {
+      if whole.rhythm.meets_on(run, day) { days.has(day) }
+    }
+  }
+
+  Schedule { rhythm: whole.rhythm, runs, others: whole.others.filter(day => usual_days.has(day)) }
 }
 
 fn shift_between(usual: Slot, other: Slot) -> Shift {
+  claim result.leads(usual, other)
+
   seconds = (other.start.time.ms_since_midnight() - usual.start.time.ms_since_midnight()) / 1000
   crosses_midnight = seconds_in_day - seconds.abs() <= max_seconds_across_midnight
   days_later = if crosses_midnight { -seconds.sign() } else { 0 }
@@ -115,10 +259,113 @@ fn shift_between(usual: Slot, other: Slot) -> Shift {
 }
 
 fn days_of(timing: Timing) -> List<DayNumber> {
-  proved require every i in 1..timing.dates.size { timing.dates[i - 1] < timing.dates[i] }
+  proved require timing.is_in_order()
 
   claim is_ascending(result)
-  claim result == timing.dates.map(date => date.day_number())
+  claim every day: DayNumber { result.has(day) == falls_on(timing, day) }
 
   timing.dates.map(date => date.day_number())
+}
+
+// The claims are written in terms of these definitions, which are never compiled.
+
+pub spec fn crosses_out(departures: [Departure], day: DayNumber) -> Bool {
+  any each in departures { each.crosses_out(day) }
+}
+
+pub spec fn Departure.crosses_out(self, day: DayNumber) -> Bool {
+  @replaced is some(replaced) and replaced.dates.has(day)
+}
+
+pub spec fn gives(departures: [Departure], day: DayNumber, slot: Slot) -> Bool {
+  any each in departures { each.slot == slot and each.dates.has(day) }
+}
+
+pub spec fn falls_on(timing: Timing, day: Int) -> Bool {
+  any date in timing.dates { date.day_number() == day }
+}
+
+// Whether the headline's dates that aren't crossed out are just the usual timing's, and the
+// departures are just the exceptions.
+pub spec fn Outline.tells_exactly(self, line: Line) -> Bool {
+  @usual == line.usual.slot
+    and (every day: DayNumber {
+      (@headline.has(day) and not crosses_out(@departures, day)) == falls_on(line.usual, day)
+    })
+    and (every each in @departures {
+      any timing in line.exceptions { each.is_part_of(timing) }
+    })
+    and every timing in line.exceptions {
+      every day: DayNumber {
+        if falls_on(timing, day) { gives(@departures, day, timing.slot) }
+      }
+    }
+}
+
+pub spec fn Departure.is_part_of(self, timing: Timing) -> Bool {
+  @slot == timing.slot and every day: DayNumber {
+    if @dates.has(day) { falls_on(timing, day) }
+  }
+}
+
+// Whether each row makes sense: it only crosses out dates of the headline, and repeats no other
+// row.
+pub spec fn Outline.is_tidy(self) -> Bool {
+  @headline.is_tidy()
+    and (every day: DayNumber {
+      if crosses_out(@departures, day) { @headline.has(day) }
+    })
+    and every i, each in @departures {
+      each.is_tidy(@usual) and every j in 0..i { each.is_apart_from(@departures[j]) }
+    }
+}
+
+// Whether it has some dates, and says truly how they differ from any that it replaces.
+pub spec fn Departure.is_tidy(self, usual: Slot) -> Bool {
+  @slot != usual
+    and @dates.is_tidy()
+    and not @dates.is_empty()
+    and if @replaced is some(replaced) {
+      replaced.dates.is_tidy()
+        and replaced.shift.leads(usual, @slot)
+        and moves_to(replaced.dates, replaced.shift.days_later, @dates)
+    }
+}
+
+pub spec fn Departure.is_apart_from(self, other: Departure) -> Bool {
+  every day: DayNumber {
+    not (@crosses_out(day) and other.crosses_out(day))
+      and not (@slot == other.slot and @dates.has(day) and other.dates.has(day))
+  }
+}
+
+// Whether moving each of one schedule's days gives just the other's.
+pub spec fn moves_to(from: Schedule, days_later: Int, to: Schedule) -> Bool {
+  (every day: DayNumber {
+    if from.has(day) {
+      DayNumber.of(day + days_later) is some(moved) and to.has(moved)
+    }
+  })
+    and every day: DayNumber {
+      if to.has(day) {
+        DayNumber.of(day - days_later) is some(was) and from.has(was)
+      }
+    }
+}
+
+// Whether the shift takes one slot's start to the other's, and only goes to another day if it's
+// short.
+pub spec fn Shift.leads(self, usual: Slot, other: Slot) -> Bool {
+  gap = (other.start.time.ms_since_midnight() - usual.start.time.ms_since_midnight()) / 1000
+  @seconds_later == gap + 86_400 * @days_later
+    and (@days_later == 0 or -6 * 3600 <= @seconds_later <= 6 * 3600)
+}
+
+// Whether one of the timing's occurrences could take the place of a usual one on this day.
+spec fn could_replace(timing: Timing, usual: Slot, day: DayNumber) -> Bool {
+  falls_on(timing, day + shift_between(usual, timing.slot).days_later)
+}
+
+spec fn has_day(days: Set<DayNumber>, day: Int) -> Bool {
+  DayNumber.of(day) is some(number) and days.has(number)
 }

@@ -32,6 +32,7 @@ pub fn describe(days: [DayNumber]) -> Schedule {
   proved require is_ascending(days)
 
   claim result.has_exactly(days) and result.is_tidy()
+  claim if days.size > 0 { not result.is_empty() } by { prove result.has(days[0]) }
 
   var best = Schedule { rhythm: daily, others: days }
   for rhythm in likely_rhythms(days) {
@@ -215,6 +216,8 @@ pub spec fn Schedule.has(self, day: DayNumber) -> Bool { @others.has(day) or @ha
 pub spec fn Schedule.has_exactly(self, days: [DayNumber]) -> Bool {
   every day: DayNumber { @has(day) == days.has(day) }
 }
+
+pub spec fn Schedule.is_empty(self) -> Bool { @runs.size == 0 and @others.size == 0 }
 
 // Whether there's a phrase for it: some different weekdays, or one weekday every few weeks.
 pub spec fn Rhythm.is_sayable(self) -> Bool {
