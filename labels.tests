@@ -27,6 +27,18 @@ test "an abbreviation with two meanings has its offset, even if only one is in u
   expect headed([city("Europe/London")]) == "London (GMT/BST, UTC+0/+1)"
 }
 
+// The tz database writes "+03" for Arabia's AST and "+08" for Singapore's SST, so it wouldn't show
+// that those have second meanings.
+test "no abbreviation that people use in two ways is taken to be well known" {
+  doubtful = "ACT ADT AMT AST BST CDT CST ECT GST IDT IST KST MST PDT PST SST WST"
+  expect doubtful.words().filter(each => well_known_minutes.has(each)).is_empty()
+}
+
+test "one doubtful abbreviation gives them all their offsets, in the order that they're used" {
+  expect headed([city("America/Denver")]) == "Denver (MST/MDT, UTC-7/-6)"
+  expect headed([city("Australia/Adelaide")]) == "Adelaide (ACDT/ACST, UTC+10:30/+9:30)"
+}
+
 test "a well-known abbreviation has its offset once a place uses it differently" {
   toronto = fixed("Toronto", "EST", -18_000)
   brisbane = fixed("Brisbane", "EST", 36_000)
