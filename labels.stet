@@ -12,6 +12,9 @@ pub data Meaning { abbreviation: Text, offset: OffsetSeconds }
 // order.
 pub data Label { abbreviations: List<Text> = [], offsets: List<OffsetSeconds> = [] }
 
+// The positions of some places on a line that have the same label.
+pub data Labeled { places: List<Size>, label: Label }
+
 // The only abbreviations that may be shown without an offset. It's safe to leave one out. Many
 // familiar ones have to be: CST is in China and Cuba too, PST and PDT in the Philippines, MST in
 // Malaysia, BST in Bangladesh, and IST in India, Ireland and Israel.
@@ -138,11 +141,24 @@ fn offsets_label(meanings: [Meaning]) -> Label {
   Label { offsets: Set.of(meanings.map(each => each.offset)).keys() }
 }
 
-// Names the places at these positions. Those with the same label share it.
-pub fn heading(positions: [Size], places: [Place], labels: [Label]) -> Text {
-  by_label = positions.group_by(at => labels[at])
-  by_label
-    .map((label, group) => "{name_list(group.map(at => places[at].name))}{label.mark()}")
+// Groups the places at these positions by their labels.
+pub fn share_labels(positions: [Size], labels: [Label]) -> List<Labeled> {
+  proved require every at in positions { at < labels.size }
+
+  claim every at in positions {
+    any part in result { part.places.has(at) }
+  }
+
+  claim every part in result {
+    every at in part.places { positions.has(at) and part.label == labels[at] }
+  }
+
+  positions.group_by(at => labels[at]).map((label, places) => Labeled { places, label })
+}
+
+pub fn heading(parts: [Labeled], places: [Place]) -> Text {
+  parts
+    .map(part => "{name_list(part.places.map(at => places[at].name))}{part.label.mark()}")
     .join("; ")
 }
 

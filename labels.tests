@@ -3,11 +3,8 @@ import zone { Offset, Zone }
 import ./samples { city, spring_calls, utc }
 
 fn headed(places: [Place], style: ZoneStyle = :abbreviations) -> Text {
-  heading(
-    List.filled_by(places.size, at => at),
-    places,
-    label_places(spring_calls(), places, style),
-  )
+  positions: List<Size> = List.filled_by(places.size, at => at)
+  heading(share_labels(positions, label_places(spring_calls(), places, style)), places)
 }
 
 fn fixed(name: Str, abbreviation: Str, seconds: OffsetSeconds) -> Place {

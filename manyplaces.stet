@@ -4,10 +4,9 @@ pub module
 
 import unicode
 import ./clocks
+import ./drafts
 import ./input
-import ./labels
 import ./lines
-import ./outlines
 import ./wording as words
 
 pub type Occurrence = input.Occurrence
@@ -30,6 +29,20 @@ pub type ClockTime = clocks.ClockTime
 // and one that's given twice counts once.
 pub fn announce(occurrences: [Occurrence], places: [Place], wording: Wording = Wording {}) -> Text
     fails Problem {
+  // The text is the wording of a draft that's true to the lines of `summarize`, and to the
+  // occurrences. Putting that draft into words is only tested.
+  claim if succeeds {
+    entries = drafts.draft(summarize(occurrences, places), occurrences, places, wording.zones)
+    result == drafts.write(entries, places, wording)
+      and drafts.is_draft_of(
+        entries,
+        summarize(occurrences, places),
+        occurrences,
+        places,
+        wording.zones,
+      )
+  }
+
   // A title is the only thing that it refuses and `summarize` doesn't.
   claim succeeds == (input.is_one_line(wording.title) and can_announce(occurrences, places))
   claim if fails problem {
@@ -42,16 +55,7 @@ pub fn announce(occurrences: [Occurrence], places: [Place], wording: Wording = W
 
   input.check_title(wording.title)
   summary = summarize(occurrences, places)
-  zone_labels = labels.label_places(occurrences, places, wording.zones)
-
-  var rows = List<Text>()
-  if not wording.title.is_empty() { rows.push(wording.title) }
-  for line in summary {
-    times = wording.times(outlines.outline(line))
-    rows.push("{labels.heading(line.places, places, zone_labels)}: {times}")
-  }
-
-  rows.join("\n")
+  drafts.write(drafts.draft(summary, occurrences, places, wording.zones), places, wording)
 }
 
 // Returns an announcement's lines as data, for a caller that words or lays them out itself.

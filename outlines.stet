@@ -1,8 +1,10 @@
 // Decides how a line is told. Its headline gives the series at the usual time, and each exception
 // either takes the place of some of those dates or comes as well as them.
 
-import time { DayNumber }
-import ./clocks { Slot }
+import time { Date, DayNumber }
+import zone { Zone }
+import ./clocks { Slot, states_to_all }
+import ./input { Occurrence }
 import ./lines { Line, Timing }
 import ./schedules { Schedule, is_ascending, weekday }
 
@@ -269,6 +271,30 @@ fn days_of(timing: Timing) -> List<DayNumber> {
 
 // The claims are written in terms of these definitions, which are never compiled.
 
+// Whether a reader of the outline would turn up on this day in this slot.
+pub spec fn Outline.has(self, day: DayNumber, slot: Slot) -> Bool {
+  (slot == @usual and @headline.has(day) and not crosses_out(@departures, day))
+    or gives(@departures, day, slot)
+}
+
+// Whether its readers in these zones would turn up for every occurrence, and at no other time.
+pub spec fn Outline.reproduces(self, zones: [Zone], occurrences: [Occurrence]) -> Bool {
+  (every each in occurrences {
+    any date: Date {
+      any slot: Slot {
+        @has(date.day_number(), slot) and states_to_all(zones, date, slot, each)
+      }
+    }
+  })
+    and every date: Date {
+      every slot: Slot {
+        if @has(date.day_number(), slot) {
+          any each in occurrences { states_to_all(zones, date, slot, each) }
+        }
+      }
+    }
+}
+
 pub spec fn crosses_out(departures: [Departure], day: DayNumber) -> Bool {
   any each in departures { each.crosses_out(day) }
 }
@@ -368,4 +394,23 @@ spec fn could_replace(timing: Timing, usual: Slot, day: DayNumber) -> Bool {
 
 spec fn has_day(days: Set<DayNumber>, day: Int) -> Bool {
   DayNumber.of(day) is some(number) and days.has(number)
+}
+
+pub proof fn nothing_is_lost(told: Outline, line: Line, zones: [Zone], occurrences: [Occurrence]) {
+  require told.tells_exactly(line)
+  require lines.reproduces([line.usual] + line.exceptions, zones, occurrences)
+  claim told.reproduces(zones, occurrences)
+
+  timings = [line.usual] + line.exceptions
+  prove every timing in timings {
+    every date in timing.dates { told.has(date.day_number(), timing.slot) }
+  }
+
+  prove every date: Date {
+    every slot: Slot {
+      if told.has(date.day_number(), slot) {
+        any timing in timings { timing.slot == slot and timing.dates.has(date) }
+      }
+    }
+  }
 }
