@@ -1,6 +1,6 @@
 import tzdata
 import zone { Offset, Zone }
-import ./samples { city, spring_calls, utc }
+import ./samples { city, doubtful_abbreviations, spring_calls, utc }
 
 fn headed(places: [Place], style: ZoneStyle = :abbreviations) -> Text {
   positions: List<Size> = List.filled_by(places.size, at => at)
@@ -27,8 +27,7 @@ test "an abbreviation with two meanings has its offset, even if only one is in u
 // The tz database writes "+03" for Arabia's AST and "+08" for Singapore's SST, so it wouldn't show
 // that those have second meanings.
 test "no abbreviation that people use in two ways is taken to be well known" {
-  doubtful = "ACT ADT AMT AST BST CDT CST ECT GST IDT IST KST MST PDT PST SST WST"
-  expect doubtful.words().filter(each => well_known_minutes.has(each)).is_empty()
+  expect doubtful_abbreviations.words().filter(each => well_known_minutes.has(each)).is_empty()
 }
 
 test "one doubtful abbreviation gives them all their offsets, in the order that they're used" {

@@ -41,6 +41,28 @@ pub fn read_line(rows: [Text], zone: Zone) -> List<Occurrence> {
   found + usual_dates.map(date => read_slot(date, usual, zone))
 }
 
+pub data Label { abbreviations: List<Text> = [], offsets: List<Duration> = [] }
+
+// Returns what a line's first row says of the zone of the place with this name.
+pub fn read_label(row: Str, name: Str) -> Label {
+  (heading, _) = around(row, ": ")
+  expect heading.count(name) == 1
+  (_, after_name) = around(heading, name)
+  (_, marked) = after_name.cut_text("; ").0.cut_text(" (")
+  inside = (marked else return Label {}).strip_suffix(")") else panic("'{heading}' lacks a ')'")
+
+  var label = Label {}
+  for part in inside.split_text(", ") {
+    if part.starts_with("UTC+") or part.starts_with("UTC-") {
+      label.offsets = part[3..].split('/').map(signed => read_offset(signed))
+    } else {
+      label.abbreviations = part.split('/').map(word => "{word}")
+    }
+  }
+
+  label
+}
+
 // Reads a difference such as "1 hour 30 minutes earlier than usual".
 fn read_remark(text: Str) -> Duration {
   words = text.words().list()
@@ -71,16 +93,18 @@ fn weekday_in(word: Str) -> Int? {
 }
 
 fn read_schedule(text: Str) -> List<Date> {
-  if not text.contains(" from ") { return read_dates(text) }
+  if not text.contains(" from ") { return read_dates(text, needs_weekdays: true) }
   (series, extras) = text.cut_text(", plus ")
   (rhythm, runs) = around(series, " from ")
   (meets_on, weeks) = read_rhythm(rhythm)
 
-  var dates = read_dates(extras else "")
+  // A rhythm with just one weekday has already named it for all the dates of its runs.
+  needs_weekdays = meets_on.size > 1
+  var dates = read_dates(extras else "", needs_weekdays: true)
   for run in runs.replace(", from ", " and from ").split_text(" and from ") {
     (span, but_not) = run.cut_text(" (but not ")
-    [first, last] = read_dates(span) else panic("'{span}' isn't two dates")
-    skipped = read_dates(but_not else "")
+    [first, last] = read_dates(span, needs_weekdays) else panic("'{span}' isn't two dates")
+    skipped = read_dates(but_not else "", needs_weekdays)
     beats = first.through(last).filter(
       date => meets_on.has(date.weekday()) and time.days_between(first, date) / 7 % weeks == 0
     )
@@ -108,7 +132,8 @@ fn read_rhythm(text: Str) -> (List<Int>, Int) {
 }
 
 // A date with no year takes that of the next date. Any weekday that's named has to be right.
-fn read_dates(text: Str) -> List<Date> {
+fn read_dates(text: Str, needs_weekdays: Bool) -> List<Date> {
+  var with_weekdays = Set<Size>()
   var dates = List<Date>(), year: Int? = none, month: Int? = none, day: Int? = none
   for each in text.words().list().reversed() {
     word = each.trim_chars(ascii_set(",)"))
@@ -118,6 +143,7 @@ fn read_dates(text: Str) -> List<Date> {
       if word.size == 4 { year = value } else { day = value }
     } else if weekday_in(word) is some(weekday) {
       expect dates[dates.size - 1].weekday() == weekday
+      with_weekdays.add(dates.size - 1)
     } else if word != "and" and word != "to" {
       at = time.month_names.find_where(name => name.starts_with(word))
         else panic("what's '{word}'?")
@@ -132,6 +158,7 @@ fn read_dates(text: Str) -> List<Date> {
   }
 
   expect month is none and day is none
+  if needs_weekdays { expect with_weekdays.size == dates.size }
   dates.reversed()
 }
 
@@ -148,10 +175,16 @@ fn read_slot(date: Date, text: Str, zone: Zone) -> Occurrence {
   }
 
   midnight = date.start_of_day()
-  Occurrence {
-    start: read_time(midnight, start, zone),
-    end: end.map(clock => read_time(midnight + 24h * days_later, clock, zone)),
+  begins = read_time(midnight, start, zone)
+  end_text = end else return Occurrence { start: begins }
+  ends = read_time(midnight + 24h * days_later, end_text, zone)
+
+  // Without both offsets, a reader would work out the wrong length.
+  if zone.offset_at(begins).seconds != zone.offset_at(ends).seconds {
+    expect start.contains(" UTC") and end_text.contains(" UTC")
   }
+
+  Occurrence { start: begins, end: ends }
 }
 
 // Returns the moment of a local time, which has to have an offset unless it happens only once.
@@ -160,13 +193,19 @@ fn read_time(midnight: Moment, text: Str, zone: Zone) -> Moment {
   wall = midnight + read_clock(clock)
   moments = moments_showing(wall, zone)
   if offset is some(signed) {
-    moment = wall - read_length(signed[1..]) * (if signed.starts_with("-") { -1 } else { 1 })
+    moment = wall - read_offset(signed)
     expect moments.has(moment)
     return moment
   }
 
   expect moments.size == 1
   moments[0]
+}
+
+// Reads what follows "UTC", such as "-3:30".
+pub fn read_offset(signed: Str) -> Duration {
+  if signed.strip_prefix("-") is some(length) { return -read_length(length) }
+  read_length(signed.strip_prefix("+") else panic("'{signed}' has no sign"))
 }
 
 fn read_clock(clock: Str) -> Duration {

@@ -1,11 +1,12 @@
-// Announces many series, and checks that each place's readers would get the occurrences back.
+// Announces many series, and checks that each place's readers would get the occurrences back, and
+// find their own zone in the place's label.
 
 import random { Rng }
 import tzdata
-import zone { Offset, Zone }
-import ./manyplaces { Occurrence, Place, Wording, announce }
+import zone { Offset, OffsetSeconds, Zone }
+import ./manyplaces { Occurrence, Place, Wording, ZoneStyle, announce }
 import ./reader
-import ./samples { calls, city, utc }
+import ./samples { calls, city, doubtful_abbreviations, utc }
 
 fn expect_read_back(occurrences: [Occurrence], zones: [Zone], wording: Wording) {
   places = List.filled_by(zones.size, at => Place { name: "<{at}>", zone: zones[at] })
@@ -15,6 +16,8 @@ fn expect_read_back(occurrences: [Occurrence], zones: [Zone], wording: Wording) 
   }
 
   wanted = Set.of(occurrences)
+  moments = occurrences.flat_map(each => [each.start, each.end else each.start]).sorted()
+  in_use = Set.of(zones.flat_map(each => meanings(each, moments)))
   var clocks_by_line = Map<Int, List<zone.LocalTime>>()
   for place in places {
     expect told.count(rows => rows[0].contains(place.name)) == 1
@@ -22,13 +25,58 @@ fn expect_read_back(occurrences: [Occurrence], zones: [Zone], wording: Wording) 
     found = reader.read_line(told[number], place.zone)
     expect Set.of(found) == wanted and found.size == wanted.size
 
-    clocks = occurrences
-      .flat_map(each => [each.start, each.end else each.start])
-      .map(moment => place.zone.to_local(moment))
+    label = reader.read_label(told[number][0], place.name)
+    expect_true_label(label, meanings(place.zone, moments), in_use, wording.zones)
+
+    clocks = moments.map(moment => place.zone.to_local(moment))
     expect clocks_by_line.get_or_insert(number, clocks) == clocks
   }
 
   expect Set.of(clocks_by_line.values()).size == told.size
+}
+
+// Returns the abbreviations that a zone uses and their offsets, in the order of first use.
+fn meanings(home: Zone, moments: [Moment]) -> List<(Text, Duration)> {
+  Set.of(moments.map(moment => (home.offset_at(moment).name, 1s * home.offset_at(moment).seconds)))
+    .keys()
+}
+
+fn expect_true_label(
+  label: reader.Label,
+  own: [(Text, Duration)],
+  in_use: Set<(Text, Duration)>,
+  style: ZoneStyle,
+) {
+  names = own.map(each => each.0)
+  offsets = own.map(each => each.1)
+  has_words = names.all(name => not name.is_empty() and name.bytes.all(byte => byte.is_letter()))
+  if style is :hidden {
+    expect label == reader.Label {}
+  } else if style is :offsets or not has_words {
+    expect label == reader.Label { offsets: Set.of(offsets).keys() }
+  } else if label.offsets.is_empty() {
+    expect label.abbreviations == names
+    for (name, offset) in own {
+      expect not doubtful_abbreviations.words().has(name)
+      expect in_use.all(other => other.0 != name or other.1 == offset)
+    }
+  } else {
+    expect label == reader.Label { abbreviations: names, offsets }
+  }
+}
+
+// Its name is often the well-known one for the offset, and otherwise may be anything.
+fn odd_offset(edit rng: Rng, seconds: OffsetSeconds) -> Offset {
+  well_known =
+    Map<Int, Text>.of_pairs([(0, "GMT"), (3600, "CET"), (7200, "CEST"), (-36_000, "HST")])
+  names = ["GMT", "CET", "UTC", "WET", "IST", "BST", "CST", "-03", "", "A/B", "A\nB"]
+  name = if rng.below(3) > 0 {
+    well_known.get(seconds) else "IST"
+  } else {
+    names[rng.below(names.size)]
+  }
+
+  Offset { seconds, name }
 }
 
 fn pick(edit rng: Rng, choices: [Int]) -> Int { choices[rng.below(choices.size)] }
@@ -40,10 +88,10 @@ fn odd_zone(edit rng: Rng, origin: Moment) -> Zone {
   for _ in 0..rng.below(5) {
     at = origin + 24h * pick(edit rng, [0, 1, 7, 14, 15, 42, 70]) + 30m * (rng.below(9) - 4)
     seconds = base + pick(edit rng, [0, 3600, 3600, -3600, 1800, 7200, 86_400, -180_000])
-    changes.push((at, Offset { seconds, name: "ODD" }))
+    changes.push((at, odd_offset(edit rng, seconds)))
   }
 
-  Zone.from_changes(Offset { seconds: base, name: "GMT" }, changes)
+  Zone.from_changes(odd_offset(edit rng, base), changes)
 }
 
 // A regular series on a zone's clocks, in which some occurrences are dropped, moved or doubled.

@@ -5,6 +5,10 @@ import tzdata
 import zone
 import ./input { Occurrence, Place }
 
+// Each of these is used for more than one offset.
+pub const doubtful_abbreviations =
+  "ACT ADT AMT AST BST CDT CST ECT GST IDT IST KST MST PDT PST SST WST"
+
 // Returns the place that a tz database name stands for, such as New York for America/New_York.
 pub fn city(zone_name: Str) -> Place {
   (whole, last) = zone_name.cut_last('/')
