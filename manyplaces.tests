@@ -1,4 +1,4 @@
-import ./samples { city, lasting, spring_calls }
+import ./samples { calls, city, lasting, spring_calls }
 
 test "a name may be given twice only for clocks that agree" {
   oregon = Place { ..city("America/Los_Angeles"), name: "Portland" }
@@ -33,6 +33,20 @@ test "one event is announced with each place's weekday" {
     Los Angeles (PST, UTC-8): Tue 2 Mar 2027 at 06:00–07:30
     Tokyo (JST); Seoul (KST, UTC+9): Tue 2 Mar 2027 at 23:00–00:30 (ends the next day)
     Auckland (NZDT): Wed 3 Mar 2027 at 03:00–04:30
+    """
+}
+
+test "the caller's style is used on every kind of row" {
+  series =
+    calls(8, "0 10 * * tue", "America/New_York", "2027-03-01") + [lasting(1h, "2027-03-20 03:00")]
+  wording = Wording { hours: :twelve, dates: :month_first, names: :full, zones: :offsets }
+  expect announce(series, [city("Europe/London"), city("Asia/Tokyo")], wording) == """
+    London (UTC+0/+1): Tuesdays from March 2 to April 20, 2027 at 3:00 pm–4:00 pm
+      Except Tuesday March 16 and Tuesday March 23, 2027: 2:00 pm–3:00 pm, starting 1 hour earlier than usual
+      Also Saturday March 20, 2027: 3:00 am–4:00 am
+    Tokyo (UTC+9): Tuesdays from March 2 to April 20, 2027 at 11:00 pm–12:00 am (ends the next day)
+      Except Tuesday March 2 and Tuesday March 9, 2027: moved to Wednesday March 3 and Wednesday March 10, 2027 at 12:00 am–1:00 am, starting 1 hour later than usual
+      Also Saturday March 20, 2027: 12:00 pm–1:00 pm
     """
 }
 

@@ -21,6 +21,18 @@ test "a clock change that moves the call past midnight is spelled out" {
     """
 }
 
+test "a move across midnight is told as one only if it's within 6 hours" {
+  usual = calls(4, "0 21 * * tue", "UTC", "2027-03-01")
+  expect told(usual + [lasting(1h, "2027-03-31 03:00")], "UTC") == """
+    Tuesdays from 2 Mar to 30 Mar 2027 at 21:00–22:00
+      Except Tue 30 Mar 2027: moved to Wed 31 Mar 2027 at 03:00–04:00, starting 6 hours later than usual
+    """
+  expect told(usual + [lasting(1h, "2027-03-31 03:01")], "UTC") == """
+    Tuesdays from 2 Mar to 23 Mar 2027 at 21:00–22:00
+      Also Wed 31 Mar 2027: 03:01–04:01
+    """
+}
+
 test "a daily call can shift onto a date that already has one" {
   expect told(calls(10, "0 10 * * *", "America/New_York", "2027-03-07"), "Asia/Tokyo") == """
     daily from Mon 8 Mar to Wed 17 Mar 2027 at 00:00–01:00

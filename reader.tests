@@ -64,7 +64,7 @@ pub fn read_label(row: Str, name: Str) -> Label {
 }
 
 // Reads a difference such as "1 hour 30 minutes earlier than usual".
-fn read_remark(text: Str) -> Duration {
+pub fn read_remark(text: Str) -> Duration {
   words = text.words().list()
   var total = 0s
   for at, word in words {
@@ -116,7 +116,7 @@ fn read_schedule(text: Str) -> List<Date> {
 }
 
 // Returns the weekdays, and the number of weeks from one round of them to the next.
-fn read_rhythm(text: Str) -> (List<Int>, Int) {
+pub fn read_rhythm(text: Str) -> (List<Int>, Int) {
   var named = text.words().filter_map(word => weekday_in(word))
   match text.words().list() {
     ["daily"] => ([1, 2, 3, 4, 5, 6, 7], 1)

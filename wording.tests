@@ -1,4 +1,6 @@
+import zone
 import ./clocks { End }
+import ./reader
 import ./samples { day, hour }
 
 test signed_offset {
@@ -66,4 +68,49 @@ test "a time's offset is shown in either style" {
   slot = Slot { start, end: End { days_later: 0, clock: ClockTime { time: hour("02:30") } } }
   expect Wording {}.slot(slot) == "01:30 UTC-5 to 02:30"
   expect Wording { hours: :twelve }.slot(slot) == "1:30 am UTC-5 to 2:30 am"
+}
+
+test "every time of day is written as strftime writes it" {
+  set_time_limit(120s)
+  for seconds in 0..86_400 {
+    moment = Moment.epoch() + 1s * seconds
+    at = TimeOfDay.from_ms_since_midnight(1000 * seconds)
+    rest = if seconds % 60 == 0 { "%M" } else { "%M:%S" }
+    expect Wording {}.time_of_day(at) == zone.format("%H:{rest}", moment)
+    expect Wording { hours: :twelve }.time_of_day(at) == zone.format("%-I:{rest} %P", moment)
+  }
+}
+
+test "every date of a year is written as strftime writes it, with its weekday" {
+  wording = Wording { dates: each(DateStyle.all), names: each(NameStyle.all) }
+  (weekday, month) = if wording.names is :short { ("%a", "%b") } else { ("%A", "%B") }
+  pattern = match wording.dates {
+    :day_first => "{weekday} %-d {month} %Y"
+    :month_first => "{weekday} {month} %-d, %Y"
+    :iso => "{weekday} %F"
+  }
+
+  for year in ["0002", "0999", "1969", "2028", "9997"] {
+    for date in day("{year}-01-01").through(day("{year}-12-31")) {
+      expect wording.date_list([date.day_number()], has_weekdays: true)
+        == [zone.format(pattern, date.start_of_day())]
+    }
+  }
+}
+
+test "every offset and every shift of up to a day reads back" {
+  set_time_limit(120s)
+  for seconds in -86_400..=86_400 {
+    expect reader.read_offset(signed_offset(seconds)) == 1s * seconds
+    expect reader.read_remark(shift_mark(seconds)) == 1s * seconds
+  }
+}
+
+test "every set of weekdays reads back from its phrase" {
+  week: List<Weekday> = [1, 2, 3, 4, 5, 6, 7]
+  for chosen in 1..128 {
+    weekdays = week.filter(each => (chosen >> (each - 1)) % 2 == 1)
+    (named, weeks) = reader.read_rhythm(rhythm_phrase(Rhythm { weekdays, step: 1 }))
+    expect named.sorted() == weekdays.map(each => Int(each)) and weeks == 1
+  }
 }
