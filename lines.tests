@@ -39,6 +39,24 @@ test "a tie goes to the time that comes first, whatever the caller's order" {
   expect line.usual.slot.start.time == hour("23:00")
 }
 
+test "a tie goes to the first time, even if it's earlier in the day" {
+  series = [lasting(1h, "2027-03-09 15:00"), lasting(1h, "2027-03-02 14:00")]
+  expect arrange(series, [city("UTC")])[0].usual.slot.start.time == hour("14:00")
+}
+
+test "occurrences that start together are put in order by their ends" {
+  start = utc("2027-03-02 14:00")
+  series = [
+    Occurrence { start, end: start + 1h },
+    Occurrence { start, end: start },
+    Occurrence { start },
+  ]
+  line = arrange(series, [city("UTC")])[0]
+  expect line.usual.slot.end is none
+  expect line.exceptions.map(timing => timing.slot.end?.clock.time)
+    == [some(hour("14:00")), some(hour("15:00"))]
+}
+
 test "an occurrence that's given twice counts once" {
   places = [city("Asia/Tokyo")]
   first = spring_calls()[0]

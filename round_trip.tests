@@ -9,7 +9,8 @@ import ./reader
 import ./samples { calls, city, doubtful_abbreviations, utc }
 
 fn expect_read_back(occurrences: [Occurrence], zones: [Zone], wording: Wording) {
-  places = List.filled_by(zones.size, at => Place { name: "<{at}>", zone: zones[at] })
+  places =
+    List.filled_by(zones.size, at => Place { name: "The branch office <{at}>", zone: zones[at] })
   var told = List<List<Text>>()
   for row in announce(occurrences, places, Wording { ..wording, title: "" }).lines() {
     if row.starts_with(" ") { told[told.size - 1].push(row) } else { told.push([row]) }
@@ -110,7 +111,7 @@ fn odd_series(edit rng: Rng, origin: Moment, home: Zone) -> List<Occurrence> {
     match rng.below(rarity) {
       0 => if count > 0 { continue }
       1 => start += 1s * pick(edit rng, [1, -3600, 3600, 43_200, -86_400, 172_800])
-      2 => length = pick(edit rng, [-1, 60, 86_400])
+      2 => length = pick(edit rng, [-1, 60, 86_400, 400 * 86_400])
       3 => series.push(Occurrence { start: start + 1h * rng.below(3), end: start + 2h })
       else => {}
     }
@@ -131,6 +132,14 @@ test "odd series in odd zones read back exactly" (seed: u64, wording: Wording) {
     for _ in 0..=rng.below(5) { zones.push(odd_zone(edit rng, origin)) }
     expect_read_back(odd_series(edit rng, origin, zones[0]), zones, wording)
   }
+}
+
+test "the order of the occurrences makes no difference" (seed: u64) {
+  var rng = random.new(seed)
+  origin = utc("2027-11-01 00:00")
+  place = Place { name: "Here", zone: odd_zone(edit rng, origin) }
+  series = odd_series(edit rng, origin, place.zone)
+  expect announce(series.reversed(), [place]) == announce(series, [place])
 }
 
 test "a year of weekly calls reads back in every zone of the tz database" {
