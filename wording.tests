@@ -114,3 +114,11 @@ test "every set of weekdays reads back from its phrase" {
     expect named.sorted() == weekdays.map(each => Int(each)) and weeks == 1
   }
 }
+
+test "a rhythm of every few weeks reads back from its phrase" {
+  weekday: Weekday = each(1..8)
+  for weeks in 2..=60 {
+    phrase = rhythm_phrase(Rhythm { weekdays: [weekday], step: 7 * weeks })
+    expect reader.read_rhythm(phrase) == ([Int(weekday)], weeks)
+  }
+}
