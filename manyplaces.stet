@@ -105,14 +105,6 @@ fn check_names_differ(summary: [Line], places: [Place]) fails Problem {
 
   var line_of = Map<Text, Int>()
   for number, line in summary {
-    invariant every i in 0..number {
-      every at in summary[i].places { line_of.get(unicode.name_key(places[at].name)) == i }
-    }
-
-    invariant every key, i in line_of {
-      0 <= i < number and any at in summary[i].places { unicode.name_key(places[at].name) == key }
-    }
-
     for done, at in line.places {
       invariant every i in 0..number {
         every other in summary[i].places { line_of.get(unicode.name_key(places[other].name)) == i }

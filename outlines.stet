@@ -129,7 +129,6 @@ fn fill(
 
   var replacing = List<DayNumber>(), added = List<DayNumber>()
   for at, day in days {
-    invariant is_ascending(replacing) and is_ascending(added)
     invariant every each: DayNumber {
       replacing.has(each) == (days[..at].has(each) and has_day(old vacant, each - shift.days_later))
     }
@@ -400,17 +399,4 @@ pub proof fn nothing_is_lost(told: Outline, line: Line, zones: [Zone], occurrenc
   require told.tells_exactly(line)
   require lines.reproduces([line.usual] + line.exceptions, zones, occurrences)
   claim told.reproduces(zones, occurrences)
-
-  timings = [line.usual] + line.exceptions
-  prove every timing in timings {
-    every date in timing.dates { told.has(date.day_number(), timing.slot) }
-  }
-
-  prove every date: Date {
-    every slot: Slot {
-      if told.has(date.day_number(), slot) {
-        any timing in timings { timing.slot == slot and timing.dates.has(date) }
-      }
-    }
-  }
 }

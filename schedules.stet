@@ -32,12 +32,10 @@ pub fn describe(days: [DayNumber]) -> Schedule {
   proved require is_ascending(days)
 
   claim result.has_exactly(days) and result.is_tidy()
-  claim if days.size > 0 { not result.is_empty() } by { prove result.has(days[0]) }
+  claim if days.size > 0 { not result.is_empty() }
 
   var best = Schedule { rhythm: daily, others: days }
   for rhythm in likely_rhythms(days) {
-    invariant best.has_exactly(days) and best.is_tidy()
-
     schedule = fit(days, rhythm)
     if schedule.length() < best.length() { best = schedule }
   }
@@ -54,7 +52,6 @@ pub fn Rhythm.days_of(self, run: Run) -> List<DayNumber> {
     invariant day >= run.first and (day - run.first) % @step == 0
     invariant every each: DayNumber { days.has(each) == (each < day and @meets_on(run, each)) }
 
-    proof no_step_between(run.first, day, @step)
     if @weekdays.has(weekday(day)) and not skipped.has(day) { days.push(day) }
     day += @step
   }
@@ -107,7 +104,6 @@ fn fit(days: [DayNumber], rhythm: Rhythm) -> Schedule {
   var from = 0
   while from < candidates.size {
     decreases candidates.size - from
-    invariant 0 <= from <= candidates.size and schedule.rhythm == rhythm
     invariant every day: DayNumber {
       schedule.has(day) == (days.has(day) and not candidates[from..].has(day))
     }
@@ -153,7 +149,6 @@ fn longest_run(days: [DayNumber], rhythm: Rhythm) -> (Run, Size) {
   var run = Run { first: days[0], last: days[0] }
   for at in 1..days.size {
     invariant run.first == days[0] and run.last == days[at - 1] and rhythm.is_tidy(run)
-    invariant every day: DayNumber { rhythm.meets_on(run, day) == days[..at].has(day) }
 
     skipped = rhythm.skipped_between(run.last, days[at]) else return (run, at)
     proof same_steps(run.first, run.last, rhythm.step)
@@ -180,7 +175,6 @@ fn Rhythm.skipped_between(self, from: DayNumber, to: DayNumber) -> List<DayNumbe
       skipped.has(each) == (from < each < day and each < to and @lands_on(from, each))
     }
 
-    proof no_step_between(from, day, @step)
     if @weekdays.has(weekday(day)) { skipped.push(day) }
     if skipped.size > max_skipped_in_a_row { return none }
     day += @step
@@ -243,12 +237,6 @@ pub spec fn Schedule.is_tidy(self) -> Bool {
     })
     and is_ascending(@others)
     and every day in @others { not @has_in_a_run(day) }
-}
-
-proof fn no_step_between(first: Int, day: Int, step: Int) {
-  require step >= 1 and day >= first and (day - first) % step == 0
-  claim (day + step - first) % step == 0
-  claim every other in day + 1..day + step { (other - first) % step != 0 }
 }
 
 proof fn same_steps(first: Int, later: Int, step: Int) {
