@@ -1,84 +1,97 @@
-// Settles all that an announcement says, and then has it worded. The proofs stop at the draft.
+// Settles all that a line says, and then has it worded. The proofs stop at the draft.
 
 import ./input { Occurrence, Place }
-import ./labels { Labeled }
+import ./labels { Label, Labeled }
 import ./lines { Line }
 import ./outlines { Outline }
 import ./wording { Wording, ZoneStyle }
 
 // All that's printed for one line.
-pub data Entry { heading: List<Labeled>, outline: Outline }
+data Draft { heading: List<Labeled>, outline: Outline }
 
-pub fn draft(
+// Lines are drafted one at a time, since a draft can be far larger than its text.
+pub fn tell_all(
   summary: [Line],
   occurrences: [Occurrence],
   places: [Place],
-  style: ZoneStyle,
-) -> List<Entry> {
+  wording: Wording,
+) -> Text {
   proved require every line in summary {
     line.is_exact(occurrences, places) and line.has_commonest_as_usual()
   }
 
-  claim is_draft_of(result, summary, occurrences, places, style)
-
-  zone_labels = labels.label_places(occurrences, places, style)
-  entries = summary.map(line => Entry {
-    heading: labels.share_labels(line.places, zone_labels),
-    outline: outlines.outline(line),
-  })
-
-  prove every at, entry in entries {
-    entry.outline.reproduces(lines.zones_at(summary[at].places, places), occurrences)
-  } by {
-    outlines.nothing_is_lost(
-      entry.outline,
-      summary[at],
-      lines.zones_at(summary[at].places, places),
-      occurrences,
+  claim result == wording.page(
+    summary.map(
+      line => tell(
+        line,
+        labels.label_places(occurrences, places, wording.zones),
+        occurrences,
+        places,
+        wording,
+      )
     )
-  }
+  )
 
-  entries
+  zone_labels = labels.label_places(occurrences, places, wording.zones)
+  wording.page(summary.map(line => tell(line, zone_labels, occurrences, places, wording)))
 }
 
-pub fn write(entries: [Entry], places: [Place], wording: Wording) -> Text {
-  var rows = List<Text>()
-  if not wording.title.is_empty() { rows.push(wording.title) }
-  for entry in entries {
-    rows.push("{labels.heading(entry.heading, places)}: {wording.times(entry.outline)}")
-  }
+fn tell(
+  line: Line,
+  zone_labels: [Label],
+  occurrences: [Occurrence],
+  places: [Place],
+  wording: Wording,
+) -> Text {
+  proved require line.is_exact(occurrences, places) and line.has_commonest_as_usual()
+  proved require labels.all_suit(zone_labels, occurrences, places, wording.zones)
 
-  rows.join("\n")
+  // The text is the wording of a true draft. Putting it into words is only tested.
+  claim result == draft(line, zone_labels).text(places, wording)
+  claim draft(line, zone_labels).is_true_to(line, occurrences, places, wording.zones)
+
+  drafted = draft(line, zone_labels)
+  proof outlines.nothing_is_lost(
+    drafted.outline,
+    line,
+    lines.zones_at(line.places, places),
+    occurrences,
+  )
+  drafted.text(places, wording)
+}
+
+fn draft(line: Line, zone_labels: [Label]) -> Draft {
+  proved require line.has_commonest_as_usual() and every at in line.places { at < zone_labels.size }
+
+  Draft { heading: labels.share_labels(line.places, zone_labels), outline: outlines.outline(line) }
+}
+
+fn Draft.text(self, places: [Place], wording: Wording) -> Text {
+  "{labels.heading(@heading, places)}: {wording.times(@outline)}"
 }
 
 // The claims are written in terms of these definitions, which are never compiled.
 
-// Whether each line has an entry that names just its places, each with its own zone's label, and
-// tells them of every occurrence and of nothing else.
-pub spec fn is_draft_of(
-  entries: [Entry],
-  summary: [Line],
+// Whether it names just the line's places, each with its own zone's label, and tells them of every
+// occurrence and of nothing else.
+spec fn Draft.is_true_to(
+  self,
+  line: Line,
   occurrences: [Occurrence],
   places: [Place],
   style: ZoneStyle,
 ) -> Bool {
-  entries.size == summary.size and every number, line in summary {
-    entry = entries[number]
-    (every at in line.places {
-      at < places.size and any part in entry.heading { part.places.has(at) }
+  in_use = labels.used_by_all(places, occurrences)
+  (every at in line.places {
+    at < places.size and any part in @heading { part.places.has(at) }
+  })
+    and (every part in @heading {
+      every at in part.places {
+        line.places.has(at)
+          and part.label.suits(labels.used_by(places[at].zone, occurrences), in_use, style)
+      }
     })
-      and (every part in entry.heading {
-        every at in part.places {
-          line.places.has(at)
-            and part.label.suits(
-              labels.used_by(places[at].zone, occurrences),
-              labels.used_by_all(places, occurrences),
-              style,
-            )
-        }
-      })
-      and entry.outline.tells_exactly(line)
-      and entry.outline.is_tidy()
-      and entry.outline.reproduces(lines.zones_at(line.places, places), occurrences)
-  }
+    and @outline.tells_exactly(line)
+    and @outline.is_tidy()
+    and @outline.reproduces(lines.zones_at(line.places, places), occurrences)
 }

@@ -53,10 +53,7 @@ const well_known_minutes = Map<Text, Int>.of_pairs([
 
 // Returns each place's label, which is empty if zones are hidden.
 pub fn label_places(occurrences: [Occurrence], places: [Place], style: ZoneStyle) -> List<Label> {
-  claim result.size == places.size
-  claim every at, label in result {
-    label.suits(used_by(places[at].zone, occurrences), used_by_all(places, occurrences), style)
-  }
+  claim all_suit(result, occurrences, places, style)
 
   moments = moments_of(occurrences)
   by_place = places.map(place => meanings_at(moments, place.zone))
@@ -237,6 +234,17 @@ pub spec fn Label.suits(self, used: [Meaning], in_use: [Meaning], style: ZoneSty
     } else {
       @abbreviations.size == 0
     }
+}
+
+pub spec fn all_suit(
+  labels: [Label],
+  occurrences: [Occurrence],
+  places: [Place],
+  style: ZoneStyle,
+) -> Bool {
+  labels.size == places.size and every at, label in labels {
+    label.suits(used_by(places[at].zone, occurrences), used_by_all(places, occurrences), style)
+  }
 }
 
 spec fn have_same_items(a: [Meaning], b: [Meaning]) -> Bool {

@@ -29,18 +29,9 @@ pub type ClockTime = clocks.ClockTime
 // and one that's given twice counts once.
 pub fn announce(occurrences: [Occurrence], places: [Place], wording: Wording = Wording {}) -> Text
     fails Problem {
-  // The text is the wording of a draft that's true to the lines of `summarize`, and to the
-  // occurrences. Putting that draft into words is only tested.
+  // The text tells the lines of `summarize`, and drafts.stet claims what's said for each.
   claim if succeeds {
-    entries = drafts.draft(summarize(occurrences, places), occurrences, places, wording.zones)
-    result == drafts.write(entries, places, wording)
-      and drafts.is_draft_of(
-        entries,
-        summarize(occurrences, places),
-        occurrences,
-        places,
-        wording.zones,
-      )
+    result == drafts.tell_all(summarize(occurrences, places), occurrences, places, wording)
   }
 
   // A title is the only thing that it refuses and `summarize` doesn't.
@@ -54,8 +45,7 @@ pub fn announce(occurrences: [Occurrence], places: [Place], wording: Wording = W
   }
 
   input.check_title(wording.title)
-  summary = summarize(occurrences, places)
-  drafts.write(drafts.draft(summary, occurrences, places, wording.zones), places, wording)
+  drafts.tell_all(summarize(occurrences, places), occurrences, places, wording)
 }
 
 // Returns an announcement's lines as data, for a caller that words or lays them out itself.

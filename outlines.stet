@@ -398,5 +398,6 @@ spec fn has_day(days: Set<DayNumber>, day: Int) -> Bool {
 pub proof fn nothing_is_lost(told: Outline, line: Line, zones: [Zone], occurrences: [Occurrence]) {
   require told.tells_exactly(line)
   require lines.reproduces([line.usual] + line.exceptions, zones, occurrences)
+
   claim told.reproduces(zones, occurrences)
 }

@@ -35,6 +35,12 @@ pub fn join_with_and(items: [Text]) -> Text {
   "{items[..items.size - 1].join(", ")} and {items[items.size - 1]}"
 }
 
+// Puts the title, if there is one, above the lines.
+internal fn Wording.page(self, take lines: List<Text>) -> Text {
+  if not @title.is_empty() { lines.insert(0, @title) }
+  lines.join("\n")
+}
+
 // Returns the row that follows a line's places, and then an indented row for each exception.
 internal fn Wording.times(self, outline: Outline) -> Text {
   var text = "{@schedule(outline.headline)} at {@slot(outline.usual)}"
