@@ -51,39 +51,7 @@ pub fn outline(line: Line) -> Outline {
       }
     }
 
-    invariant every each in replacements {
-      each.replaced is not none and each.is_tidy(line.usual.slot)
-    }
-
-    invariant every each in additions { each.replaced is none and each.is_tidy(line.usual.slot) }
-    invariant every each in replacements {
-      any i in 0..done { each.is_part_of(line.exceptions[i]) }
-    }
-
-    invariant every each in additions {
-      any i in 0..done { each.is_part_of(line.exceptions[i]) }
-    }
-
-    invariant every i in 0..done {
-      every day: DayNumber {
-        if falls_on(line.exceptions[i], day) {
-          gives(replacements, day, line.exceptions[i].slot)
-            or gives(additions, day, line.exceptions[i].slot)
-        }
-      }
-    }
-
-    invariant every i, a in replacements {
-      every j in 0..i { a.is_apart_from(replacements[j]) }
-    }
-
-    invariant every i, a in additions {
-      every j in 0..i { a.is_apart_from(additions[j]) }
-    }
-
-    invariant every a in additions {
-      every b in replacements { a.is_apart_from(b) }
-    }
+    invariant splits(line, done, replacements, additions)
 
     shift = shift_between(line.usual.slot, timing.slot)
     (replacing, added) = fill(edit vacant, days_of(timing), shift)
@@ -386,6 +354,36 @@ pub spec fn Shift.leads(self, usual: Slot, other: Slot) -> Bool {
     and (@days_later == 0 or -6 * 3600 <= @seconds_later <= 6 * 3600)
 }
 
+// Whether these departures are tidy, and between them give just the line's first few exceptions.
+spec fn splits(line: Line, done: Int, replacements: [Departure], additions: [Departure]) -> Bool {
+  0 <= done <= line.exceptions.size
+    and (every each in replacements { each.replaced is not none })
+    and (every each in additions { each.replaced is none })
+    and are_parts_of(line, done, replacements)
+    and are_parts_of(line, done, additions)
+    and (every a in additions {
+      every b in replacements { a.is_apart_from(b) }
+    })
+    and every i in 0..done {
+      slot = line.exceptions[i].slot
+      every day: DayNumber {
+        if falls_on(line.exceptions[i], day) {
+          gives(replacements, day, slot) or gives(additions, day, slot)
+        }
+      }
+    }
+}
+
+spec fn are_parts_of(line: Line, done: Int, departures: [Departure]) -> Bool {
+  require 0 <= done <= line.exceptions.size
+
+  every i, each in departures {
+    each.is_tidy(line.usual.slot)
+      and (any j in 0..done { each.is_part_of(line.exceptions[j]) })
+      and every j in 0..i { each.is_apart_from(departures[j]) }
+  }
+}
+
 // Whether one of the timing's occurrences could take the place of a usual one on this day.
 spec fn could_replace(timing: Timing, usual: Slot, day: DayNumber) -> Bool {
   falls_on(timing, day + shift_between(usual, timing.slot).days_later)
@@ -395,6 +393,7 @@ spec fn has_day(days: Set<DayNumber>, day: Int) -> Bool {
   DayNumber.of(day) is some(number) and days.has(number)
 }
 
+// Someone who follows the outline does just what they would if they followed the line.
 pub proof fn nothing_is_lost(told: Outline, line: Line, zones: [Zone], occurrences: [Occurrence]) {
   require told.tells_exactly(line)
   require lines.reproduces([line.usual] + line.exceptions, zones, occurrences)
