@@ -102,10 +102,6 @@ fn fill(
     }
 
     invariant every each: DayNumber {
-      added.has(each) == (days[..at].has(each) and not replacing.has(each))
-    }
-
-    invariant every each: DayNumber {
       vacant.has(each)
         == ((old vacant).has(each)
           and not any other in days[..at] { other == each + shift.days_later })
