@@ -18,6 +18,7 @@
 - An occurrence is an exception if its start, its end or the offsets that it carries differ from the usual ones. A different weekday at the usual time is just another date.
 - If two times are equally common, the usual one is the one that occurs first.
 - If a time repeats in just one of a line's places, the whole line is given its offset.
+- A place's label covers the starts and ends of the occurrences. If one of its abbreviations needs an offset they all get one, and if one isn't a word, such as "-03", it has only offsets.
 - An exception is told as a move across midnight only if it's within 6 hours of the usual time.
 - "1 hour earlier than usual" compares what the local clock shows. It doesn't say whose clocks changed, or whether the organizer moved the call.
 - Dates become a run ("Tuesdays from … to …") only if that's shorter than listing them. A run skips at most two dates in a row, and a monthly series has no run of its own.

@@ -53,14 +53,28 @@ Both calls fail with a `Problem`, which prints as a sentence, if:
 - two places have the same name, and their clocks differ
 
 ## What's proved
-These hold for the lines that `summarize` returns, which `announce` then words. They rely on the claims of Stet's `zone` and `time` libraries.
+Of the lines that `summarize` returns:
 - For each place, the usual timing and the exceptions give the start and end of every occurrence exactly, and give nothing else.
-- Each time either carries the right offset, or is one that the place's clocks show only once.
-- Each place is on one line. Two places share it if, and only if, their clocks agree at the start and the end of every occurrence.
+- A time carries its offset if, and only if, the clocks of some place on its line show that time twice, or the event ends at another offset than it starts. The offset is the right one.
+- Each place is listed once. Two places share a line if, and only if, their clocks agree at the start and the end of every occurrence.
 - No exception has more dates than the usual timing, and no slot is split between two timings.
-- Valid occurrences and names are never refused, except for a clash of names. What counts as a valid name, and as a clash, is only tested.
+
+`announce` makes a draft of each of those lines, which holds every date, time and label that it then prints. Of that draft:
+- The headline's dates, less those after `Except`, along with the dates and times of the `Except` and `Also` rows, are every occurrence and nothing else. The headline has the line's usual time.
+- That holds with runs read as the calendar has them: their weekdays, their ends and the dates that they skip. No list gives a date twice, and a run begins and ends on dates that it includes.
+- A date after `Except` is in the headline, and is replaced once. The row is right about how much earlier or later it starts, and about the date that it moves to.
+- Unless zones are hidden, each place's label is true of its own zone. It covers the start and the end of every occurrence, and has nothing else.
+- A place's abbreviations have no offsets if, and only if, each is on the short list in labels.stet with the offset that it has here, and no place in the announcement uses it for another.
+
+Both calls refuse the input that's listed above, and no other. The reason that they give is true of the item that it names.
+
+These proofs are about calls that return. They rely on Stet's `zone`, `time` and `unicode` libraries, which say what a zone's clocks show and whether two names are the same. Some indexes and sums are only checked at run time, where a failure would be a panic.
 
 ## What's only tested
-Everything about the text is only tested: runs of dates, `Except` and `Also`, weekdays, next-day marks, and the printing of times and offsets. A separate reader, which knows only the calendar and one place's clock, has to get every occurrence back from it. That's tried on generated series and zones in generated wordings, and on every zone in the tz database.
+The proofs stop where a draft is put into words. So the printing of names, labels, dates, weekdays, times, offsets and next-day marks is only tested:
+- A separate reader, which knows only the calendar and one place's clock, has to get every occurrence back from the text. It also has to find that place's own zone in its label, and a weekday for every date. That's tried on generated series and zones in generated wordings, and on every zone in the tz database.
+- Every time of day, and every date of five sample years, is compared with what strftime writes. Every set of weekdays, and every offset of up to a day, is read back.
 
-So is the rule that an abbreviation with two meanings carries its offset. Only those on a short list in labels.stet are ever shown without one, and a test finds no second meaning for them in the tz database from 1970 to 2029.
+It's only tested that the abbreviations on the short list have one meaning. The tz database has no second meaning for them from 1970 to 2029, and none is among those that the tests know to be doubtful.
+
+So are the choices that don't change what an announcement means: the order of lines and rows, which time is the usual one in a tie, when dates become a run, whether a row says `Except` or `Also`, and which of a zone's names count as abbreviations.
