@@ -24,6 +24,18 @@ test "an abbreviation with two meanings has its offset, even if only one is in u
   expect headed([city("Europe/London")]) == "London (GMT/BST, UTC+0/+1)"
 }
 
+test "EST and WIT have their offsets, since they mean other times in Australia and Jakarta" {
+  expect headed([city("America/Panama")]) == "Panama (EST, UTC-5)"
+  expect headed([city("Asia/Jayapura")]) == "Jayapura (WIT, UTC+9)"
+}
+
+// Johannesburg's summer time, at UTC+3, was called SAST too.
+test "an abbreviation has its offset if its own zone uses it differently in another season" {
+  winter = [Occurrence { start: utc("1943-06-01 10:00") }]
+  expect label_places(winter, [city("Africa/Johannesburg")], :abbreviations)
+    == [Label { abbreviations: ["SAST"], offsets: [7200] }]
+}
+
 // The tz database writes "+03" for Arabia's AST and "+08" for Singapore's SST, so it wouldn't show
 // that those have second meanings.
 test "no abbreviation that people use in two ways is taken to be well known" {
