@@ -66,21 +66,19 @@ test "names stay distinct, and aren't repeated" {
     == "Portland, Oregon / Seattle (PDT, UTC-7)"
 }
 
-test "the tz database has had one meaning for each well-known abbreviation since 1970" {
-  var confirmed = Set<Text>()
+// By 2100, every zone has settled on one offset or on a yearly rule, so no new names appear.
+test "the tz database has only ever had one meaning for each well-known abbreviation" {
+  var offsets = Map<Text, Set<Int>>()
   for name in tzdata.names() {
     place = city(name)
-    var moment = utc("1970-01-01 00:00")
-    while moment < utc("2030-01-01 00:00") {
+    var moment = utc("0002-01-01 00:00")
+    while moment < utc("2100-01-01 00:00") {
       offset = place.zone.offset_at(moment)
-      if well_known_minutes.get(offset.name) is some(minutes) {
-        expect (name, offset.seconds) == (name, minutes * 60)
-        confirmed.add(offset.name)
-      }
-
+      offsets.get_or_insert(offset.name, Set<Int>()).add(offset.seconds)
       moment = place.zone.next_change(moment) else break
     }
   }
 
-  expect confirmed.size == well_known_minutes.size
+  wrong = well_known_minutes.filter((name, minutes) => offsets.get(name) != Set.of([60 * minutes]))
+  expect wrong.keys() == []
 }
