@@ -2,8 +2,8 @@
 Announces an event or a series to people in several time zones. Places whose clocks agree share a line, each line gives its usual local time, and the weeks that differ are gathered into exceptions.
 
     Design review
-    New York and Toronto (EST/EDT): Tuesdays from 2 Mar to 20 Apr 2027 at 10:00–11:00
-    London (GMT/BST, UTC+0/+1); Lisbon (WET/WEST): Tuesdays from 2 Mar to 20 Apr 2027 at 15:00–16:00
+    New York and Toronto (EST/EDT, UTC-5/-4): Tuesdays from 2 Mar to 20 Apr 2027 at 10:00–11:00
+    London (GMT/BST, UTC+0/+1); Lisbon (WET/WEST, UTC+0/+1): Tuesdays from 2 Mar to 20 Apr 2027 at 15:00–16:00
       Except Tue 16 Mar and Tue 23 Mar 2027: 14:00–15:00, starting 1 hour earlier than usual
     Bengaluru (IST, UTC+5:30): Tuesdays from 2 Mar to 20 Apr 2027 at 19:30–20:30
       Except Tue 2 Mar and Tue 9 Mar 2027: 20:30–21:30, starting 1 hour later than usual
@@ -75,6 +75,6 @@ The proofs stop where a draft is put into words. So the printing of names, label
 - A separate reader, which knows only the calendar and one place's clock, has to get every occurrence back from the text. It also has to find that place's own zone in its label, and a weekday for every date. That's tried on generated series and zones in generated wordings, and on every zone in the tz database.
 - Every time of day, and every date of five sample years, is compared with what strftime writes. Every set of weekdays, and every offset of up to a day, is read back.
 
-It's only tested that the abbreviations on the short list have one meaning. The tz database has no second meaning for them from 1970 to 2029, and none is among those that the tests know to be doubtful.
+It's only tested that the abbreviations on the short list have one meaning. The tz database has never had a second meaning for them, and none is among those that the tests know to be doubtful.
 
 So are the choices that don't change what an announcement means: the order of lines and rows, which time is the usual one in a tie, when dates become a run, whether a row says `Except` or `Also`, and which of a zone's names count as abbreviations.

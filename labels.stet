@@ -16,25 +16,20 @@ pub data Label { abbreviations: List<Text> = [], offsets: List<OffsetSeconds> = 
 pub data Labeled { places: List<Size>, label: Label }
 
 // The only abbreviations that may be shown without an offset. It's safe to leave one out. Many
-// familiar ones have to be: CST is in China and Cuba too, PST and PDT in the Philippines, MST in
-// Malaysia, BST in Bangladesh, and IST in India, Ireland and Israel.
+// familiar ones have to be: EST and EDT are in Australia too, CST in China and Cuba, PST and PDT in
+// the Philippines, MST in Malaysia, BST in Bangladesh, and IST in India, Ireland and Israel. An
+// event can be in any year, so one that used to have another meaning is left out as well.
 const well_known_minutes = Map<Text, Int>.of_pairs([
-  ("HST", -600),
   ("AKST", -540),
   ("AKDT", -480),
   ("MDT", -360),
-  ("EST", -300),
-  ("EDT", -240),
   ("UTC", 0),
   ("GMT", 0),
-  ("WET", 0),
-  ("WEST", 60),
   ("CET", 60),
   ("WAT", 60),
   ("CEST", 120),
   ("EET", 120),
   ("CAT", 120),
-  ("SAST", 120),
   ("EEST", 180),
   ("EAT", 180),
   ("PKT", 300),
@@ -42,12 +37,10 @@ const well_known_minutes = Map<Text, Int>.of_pairs([
   ("WITA", 480),
   ("HKT", 480),
   ("AWST", 480),
-  ("WIT", 540),
   ("JST", 540),
   ("AEST", 600),
   ("ACDT", 630),
   ("AEDT", 660),
-  ("NZST", 720),
   ("NZDT", 780),
 ])
 

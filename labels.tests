@@ -13,7 +13,7 @@ fn fixed(name: Str, abbreviation: Str, seconds: OffsetSeconds) -> Place {
 
 test "places with the same abbreviations share them" {
   places = [city("Europe/Paris"), city("Europe/Lisbon"), city("Europe/Rome")]
-  expect headed(places) == "Paris and Rome (CET/CEST); Lisbon (WET/WEST)"
+  expect headed(places) == "Paris and Rome (CET/CEST); Lisbon (WET/WEST, UTC+0/+1)"
   expect headed(places, :offsets) == "Paris and Rome (UTC+1/+2); Lisbon (UTC+0/+1)"
   expect headed(places, :hidden) == "Paris, Lisbon and Rome"
 }
@@ -48,11 +48,11 @@ test "one doubtful abbreviation gives them all their offsets, in the order that 
 }
 
 test "a well-known abbreviation has its offset once a place uses it differently" {
-  toronto = fixed("Toronto", "EST", -18_000)
-  brisbane = fixed("Brisbane", "EST", 36_000)
-  expect headed([toronto]) == "Toronto (EST)"
-  expect headed([brisbane]) == "Brisbane (EST, UTC+10)"
-  expect headed([toronto, brisbane]) == "Toronto (EST, UTC-5); Brisbane (EST, UTC+10)"
+  paris = fixed("Paris", "CET", 3600)
+  ship = fixed("Ship", "CET", 7200)
+  expect headed([paris]) == "Paris (CET)"
+  expect headed([ship]) == "Ship (CET, UTC+2)"
+  expect headed([paris, ship]) == "Paris (CET, UTC+1); Ship (CET, UTC+2)"
 }
 
 test "a zone with no abbreviation is given by its offset" {

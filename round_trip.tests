@@ -69,8 +69,8 @@ fn expect_true_label(
 // Its name is often the well-known one for the offset, and otherwise may be anything.
 fn odd_offset(edit rng: Rng, seconds: OffsetSeconds) -> Offset {
   well_known =
-    Map<Int, Text>.of_pairs([(0, "GMT"), (3600, "CET"), (7200, "CEST"), (-36_000, "HST")])
-  names = ["GMT", "CET", "UTC", "WET", "IST", "BST", "CST", "-03", "", "A/B", "A\nB"]
+    Map<Int, Text>.of_pairs([(0, "GMT"), (3600, "CET"), (7200, "CEST"), (-32_400, "AKST")])
+  names = ["GMT", "CET", "UTC", "EET", "IST", "BST", "CST", "-03", "", "A/B", "A\nB"]
   name = if rng.below(3) > 0 {
     well_known.get(seconds) else "IST"
   } else {
