@@ -55,6 +55,33 @@ test "an extra session replaces nothing, even on a usual date" {
     """
 }
 
+test "an extra session in a week of a clock change isn't taken for the call that moved" {
+  expect told(spring_calls() + [lasting(1h, "2027-03-16 08:00")], "Europe/London") == """
+    Tuesdays from 2 Mar to 20 Apr 2027 at 14:00–15:00
+      Except Tue 16 Mar and Tue 23 Mar 2027: 13:00–14:00, starting 1 hour earlier than usual
+      Also Tue 16 Mar 2027: 08:00–09:00
+    """
+}
+
+test "a clock change moves the evening call by an hour, and not to the morning" {
+  twice_a_day = calls(16, "0 9,17 * * tue", "America/New_York", "2027-03-01")
+  expect told(twice_a_day[1..], "Europe/London") == """
+    Tuesdays from 2 Mar to 20 Apr 2027 at 22:00–23:00
+      Except Tue 16 Mar and Tue 23 Mar 2027: 21:00–22:00, starting 1 hour earlier than usual
+      Also Tuesdays from 9 Mar to 20 Apr 2027 (but not 16 Mar and 23 Mar 2027): 14:00–15:00
+      Also Tue 16 Mar and Tue 23 Mar 2027: 13:00–14:00
+    """
+}
+
+test "a call that moves past midnight isn't replaced by an extra session on the day before" {
+  series = calls(8, "0 10 * * tue", "America/New_York", "2027-03-01")
+  expect told(series + [lasting(1h, "2027-03-02 03:00")], "Asia/Tokyo") == """
+    Tuesdays from 2 Mar to 20 Apr 2027 at 23:00–00:00 (ends the next day)
+      Except Tue 2 Mar and Tue 9 Mar 2027: moved to Wed 3 Mar and Wed 10 Mar 2027 at 00:00–01:00, starting 1 hour later than usual
+      Also Tue 2 Mar 2027: 12:00–13:00
+    """
+}
+
 test "a second series on another weekday isn't an exception to the first" {
   thursdays = calls(7, "0 17 * * thu", "America/New_York", "2027-03-01")
   expect told(spring_calls() + thursdays, "America/New_York") == """
