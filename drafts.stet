@@ -93,5 +93,6 @@ spec fn Draft.is_true_to(
     })
     and @outline.tells_exactly(line)
     and @outline.is_tidy()
+    and @outline.moves_least(line)
     and @outline.reproduces(lines.zones_at(line.places, places), occurrences)
 }

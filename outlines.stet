@@ -31,6 +31,7 @@ pub fn outline(line: Line) -> Outline {
   proved require line.has_commonest_as_usual()
 
   claim result.tells_exactly(line) and result.is_tidy()
+  claim result.moves_least(line)
 
   usual_days = Set.of(days_of(line.usual))
   headline = choose_headline(line, usual_days)
@@ -325,6 +326,34 @@ pub spec fn Departure.is_apart_from(self, other: Departure) -> Bool {
   every day: DayNumber {
     not (@crosses_out(day) and other.crosses_out(day))
       and not (@slot == other.slot and @dates.has(day) and other.dates.has(day))
+  }
+}
+
+// Whether no reader is sent further from the usual time than they have to be.
+pub spec fn Outline.moves_least(self, line: Line) -> Bool {
+  every each in @departures { each.moves_least(line) }
+}
+
+spec fn Departure.moves_least(self, line: Line) -> Bool {
+  if @replaced is some(replaced) {
+    every day: DayNumber {
+      if replaced.dates.has(day) {
+        has_none_nearer(line, day, replaced.shift.seconds_later.abs())
+      }
+    }
+  }
+}
+
+// Whether every exception on this day, or a short way across midnight from it, starts at least this
+// many seconds from the usual time.
+spec fn has_none_nearer(line: Line, day: DayNumber, seconds: Int) -> Bool {
+  usual = line.usual.slot.start.time.ms_since_midnight()
+  every timing in line.exceptions {
+    every date in timing.dates {
+      gap = (timing.slot.start.time.ms_since_midnight() - usual) / 1000
+      apart = (gap + 86_400 * (date.day_number() - day)).abs()
+      if date.day_number() == day or apart <= 6 * 3600 { seconds <= apart }
+    }
   }
 }
 
