@@ -20,6 +20,7 @@
 - If a time repeats in just one of a line's places, the whole line is given its offset.
 - A place's label covers the starts and ends of the occurrences. If one of its abbreviations needs an offset they all get one, and if one isn't a word, such as "-03", it has only offsets.
 - An exception is told as a move across midnight only if it's within 6 hours of the usual time.
+- If two exceptions are equally near the usual time on one date, the one whose time occurs first in the series is told as the change, and the other as extra.
 - "1 hour earlier than usual" compares what the local clock shows. It doesn't say whose clocks changed, or whether the organizer moved the call.
 - Dates become a run ("Tuesdays from … to …") only if that's shorter than listing them. A run skips at most two dates in a row, and a monthly series has no run of its own.
 - Names are compared without regard to case or surrounding spaces, and a name that's given twice with the same label is listed once. If a name has a comma, slashes separate it from those beside it.

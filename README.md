@@ -63,6 +63,7 @@ Of the lines that `summarize` returns:
 - The headline's dates, less those after `Except`, along with the dates and times of the `Except` and `Also` rows, are every occurrence and nothing else. The headline has the line's usual time.
 - That holds with runs read as the calendar has them: their weekdays, their ends and the dates that they skip. No list gives a date twice, and a run begins and ends on dates that it includes.
 - A date after `Except` is in the headline, and is replaced once. The row is right about how much earlier or later it starts, and about the date that it moves to.
+- If several occurrences could replace such a date, none starts nearer to the usual time than the one that does. That counts all those on the date, and those within 6 hours across midnight.
 - Unless zones are hidden, each place's label is true of its own zone. It covers the start and the end of every occurrence, and has nothing else.
 - A place's abbreviations have no offsets if, and only if, each is on the short list in labels.stet with the offset that it has here, and no place in the announcement uses it for another.
 
@@ -77,4 +78,4 @@ The proofs stop where a draft is put into words. So the printing of names, label
 
 It's only tested that the abbreviations on the short list have one meaning. The tz database has never had a second meaning for them, and none is among those that the tests know to be doubtful.
 
-So are the choices that don't change what an announcement means: the order of lines and rows, which time is the usual one in a tie, when dates become a run, whether a row says `Except` or `Also`, and which of a zone's names count as abbreviations.
+So are the choices that don't change what an announcement means: the order of lines and rows, which time is the usual one in a tie, when dates become a run, which dates of other times the headline takes in and crosses out, and which of a zone's names count as abbreviations.

@@ -37,25 +37,24 @@ pub fn outline(line: Line) -> Outline {
   headline = choose_headline(line, usual_days)
 
   // Each date of the headline that doesn't have the usual slot is replaced exactly once.
-  var vacant = vacant_days(headline, usual_days)
+  stand_ins = choose_stand_ins(line, vacant_days(headline, usual_days))
   var replacements = List<Departure>(), additions = List<Departure>()
   for done, timing in line.exceptions {
     invariant every day: DayNumber {
-      (vacant.has(day) or crosses_out(replacements, day))
-        == (headline.has(day) and not usual_days.has(day))
+      crosses_out(replacements, day) == (stand_ins.get(day) is some(at) and at < done)
     }
 
-    invariant every day: DayNumber { not (vacant.has(day) and crosses_out(replacements, day)) }
-    invariant every day: DayNumber {
-      if vacant.has(day) {
-        every i in 0..done { not could_replace(line.exceptions[i], line.usual.slot, day) }
-      }
-    }
-
+    invariant every each in replacements { each.moves_least(line) }
     invariant splits(line, done, replacements, additions)
 
     shift = shift_between(line.usual.slot, timing.slot)
-    (replacing, added) = fill(edit vacant, days_of(timing), shift)
+    (replacing, added) = split_days(days_of(timing), shift, stand_ins, done)
+    prove every day: DayNumber {
+      if stand_ins.get(day) == done {
+        DayNumber.of(day + shift.days_later) is some(moved) and replacing.has(moved)
+      }
+    }
+
     if not replacing.is_empty() {
       replacements.push(replacement(timing.slot, replacing, shift))
     }
@@ -74,41 +73,93 @@ fn vacant_days(headline: Schedule, usual_days: Set<DayNumber>) -> Set<DayNumber>
   Set.of(headline.runs.flat_map(run => headline.rhythm.days_of(run))).difference(usual_days)
 }
 
-// Returns the days that each take up a vacant one, and then the rest.
-fn fill(
-  edit vacant: Set<DayNumber>,
+// Returns the position of the exception that takes the place of each vacant day. If several could,
+// it's the one that starts nearest to the usual time, or the first of those.
+fn choose_stand_ins(line: Line, vacant: Set<DayNumber>) -> Map<DayNumber, Size> {
+  proved require line.has_commonest_as_usual()
+
+  claim every day: DayNumber {
+    if result.get(day) is some(at) {
+      vacant.has(day)
+        and at < line.exceptions.size
+        and could_replace(line.exceptions[at], line.usual.slot, day)
+        and has_none_nearer(line, day, distance(line.usual.slot, line.exceptions[at].slot))
+    }
+  }
+
+  claim every day in vacant {
+    every timing in line.exceptions {
+      if could_replace(timing, line.usual.slot, day) { result.has(day) }
+    }
+  }
+
+  distances = line.exceptions.map(timing => distance(line.usual.slot, timing.slot))
+  var stand_ins = Map<DayNumber, Size>()
+  for at, timing in line.exceptions {
+    invariant every day: DayNumber {
+      if stand_ins.get(day) is some(best) {
+        best < at and vacant.has(day) and could_replace(line.exceptions[best], line.usual.slot, day)
+      }
+    }
+
+    invariant every day: DayNumber {
+      every i in 0..at {
+        if vacant.has(day) and could_replace(line.exceptions[i], line.usual.slot, day) {
+          stand_ins.get(day) is some(best) and best < at and distances[best] <= distances[i]
+        }
+      }
+    }
+
+    won = replaceable_by(timing, line.usual.slot).filter(day => {
+      rival = stand_ins.get(day) else return vacant.has(day)
+      distances[at] < distances[rival]
+    })
+
+    prove every day: DayNumber {
+      if vacant.has(day) and could_replace(timing, line.usual.slot, day) and not won.has(day) {
+        stand_ins.get(day) is some(rival) and distances[rival] <= distances[at]
+      }
+    }
+
+    spec earlier = stand_ins
+    for done, day in won {
+      invariant every each: DayNumber {
+        stand_ins.get(each) == if won[..done].has(each) { some(at) } else { earlier.get(each) }
+      }
+
+      stand_ins[day] = at
+    }
+  }
+
+  stand_ins
+}
+
+fn distance(usual: Slot, other: Slot) -> Int { shift_between(usual, other).seconds_later.abs() }
+
+// Returns the days on which the exception at this position is a stand-in, and then the rest.
+fn split_days(
   days: [DayNumber],
   shift: Shift,
+  stand_ins: Map<DayNumber, Size>,
+  at: Size,
 ) -> (List<DayNumber>, List<DayNumber>) {
   proved require is_ascending(days)
 
   claim is_ascending(result.0) and is_ascending(result.1)
   claim every day: DayNumber {
-    result.0.has(day) == (days.has(day) and has_day(old vacant, day - shift.days_later))
+    result.0.has(day)
+      == (days.has(day)
+        and DayNumber.of(day - shift.days_later) is some(was)
+        and stand_ins.get(was) == at)
   }
 
   claim every day: DayNumber {
     result.1.has(day) == (days.has(day) and not result.0.has(day))
   }
 
-  claim every day: DayNumber {
-    vacant.has(day)
-      == ((old vacant).has(day) and not any each in days { each == day + shift.days_later })
-  }
-
   var replacing = List<DayNumber>(), added = List<DayNumber>()
-  for at, day in days {
-    invariant every each: DayNumber {
-      replacing.has(each) == (days[..at].has(each) and has_day(old vacant, each - shift.days_later))
-    }
-
-    invariant every each: DayNumber {
-      vacant.has(each)
-        == ((old vacant).has(each)
-          and not any other in days[..at] { other == each + shift.days_later })
-    }
-
-    if vacant.swap_remove(day - shift.days_later) { replacing.push(day) } else { added.push(day) }
+  for day in days {
+    if stand_ins.get(day - shift.days_later) == at { replacing.push(day) } else { added.push(day) }
   }
 
   (replacing, added)
@@ -178,6 +229,9 @@ fn replaceable_by(timing: Timing, usual: Slot) -> List<DayNumber> {
   proved require timing.is_in_order()
 
   claim every day in result { could_replace(timing, usual, day) }
+  claim every day: DayNumber {
+    if could_replace(timing, usual, day) { result.has(day) }
+  }
 
   shift = shift_between(usual, timing.slot)
   days_of(timing).map(day => day - shift.days_later)
@@ -412,10 +466,6 @@ spec fn are_parts_of(line: Line, done: Int, departures: [Departure]) -> Bool {
 // Whether one of the timing's occurrences could take the place of a usual one on this day.
 spec fn could_replace(timing: Timing, usual: Slot, day: DayNumber) -> Bool {
   falls_on(timing, day + shift_between(usual, timing.slot).days_later)
-}
-
-spec fn has_day(days: Set<DayNumber>, day: Int) -> Bool {
-  DayNumber.of(day) is some(number) and days.has(number)
 }
 
 // Someone who follows the outline does just what they would if they followed the line.

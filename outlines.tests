@@ -82,6 +82,16 @@ test "a call that moves past midnight isn't replaced by an extra session on the 
     """
 }
 
+test "of two sessions that are equally near the usual time, the first replaces it" {
+  usual = calls(4, "0 14 * * tue", "UTC", "2027-03-01")
+  pair = [lasting(1h, "2027-03-30 15:00"), lasting(1h, "2027-03-30 13:00")]
+  expect told(usual + pair, "UTC") == """
+    Tuesdays from 2 Mar to 30 Mar 2027 at 14:00–15:00
+      Except Tue 30 Mar 2027: 13:00–14:00, starting 1 hour earlier than usual
+      Also Tue 30 Mar 2027: 15:00–16:00
+    """
+}
+
 test "a second series on another weekday isn't an exception to the first" {
   thursdays = calls(7, "0 17 * * thu", "America/New_York", "2027-03-01")
   expect told(spring_calls() + thursdays, "America/New_York") == """
