@@ -14,6 +14,19 @@ test "a clash is found past other lines, however the name's accents were typed" 
   expect announce(spring_calls(), places) fails :name_clash(3)
 }
 
+// A byte order mark comes with the first name in a file, and a no-break space with one from a page.
+test "a clash is found if the names only differ in what can't be seen" {
+  name = each("\u{feff}San Jose", "San\u{a0}Jose", "San  Jose")
+  first = Place { ..city("America/Costa_Rica"), name }
+  second = Place { ..city("America/Los_Angeles"), name: "San Jose" }
+  expect announce(spring_calls(), [first, second]) fails :name_clash(1)
+}
+
+test "a name that can't be seen is blank" {
+  unseen = Place { ..city("Asia/Tokyo"), name: each("\u{feff}", " \u{200b} ") }
+  expect announce(spring_calls(), [unseen]) fails :bad_name(0)
+}
+
 test "one name for two zones is accepted until their clocks part" {
   places = ["America/Denver", "America/Phoenix"].map(name => Place { ..city(name), name: "Office" })
   expect summarize(spring_calls()[..2], places).size == 1
