@@ -1,6 +1,7 @@
 // What a caller supplies, and the reasons for which it can be refused.
 
 import time
+import unicode
 import zone { Zone }
 
 // One time that the event takes place. If it has no end, only its start is announced.
@@ -80,7 +81,9 @@ pub fn check_places(places: [Place]) fails Problem {
 }
 
 pub fn is_good_name(name: Str) -> Bool {
-  claim result == ((any c in name.chars { not c.is_space() }) and is_one_line(name))
+  claim result
+    == (is_one_line(name)
+      and any c in name.chars { not c.is_space() and not unicode.is_default_ignorable(c) })
 
   name.chars.any(c => not c.is_space()) and is_one_line(name)
 }

@@ -1,3 +1,4 @@
+import unicode
 import ./samples { calls, city, lasting, spring_calls }
 
 test "a name may be given twice only for clocks that agree" {
@@ -25,6 +26,33 @@ test "a clash is found if the names only differ in what can't be seen" {
 test "a name that can't be seen is blank" {
   unseen = Place { ..city("Asia/Tokyo"), name: each("\u{feff}", " \u{200b} ") }
   expect announce(spring_calls(), [unseen]) fails :bad_name(0)
+}
+
+// Tag characters are left out, since they do show in a flag.
+test "no space or invisible character makes a name look like another without being it" {
+  costa_rica = city("America/Costa_Rica")
+  california = Place { ..city("America/Los_Angeles"), name: "San Jose" }
+  series = spring_calls()[..1]
+  for code in 0..=0x10_ffff {
+    c = Char.of(u32(code)) else continue
+    if c.is_unsafe_to_print() or c is '\u{e0020}'..='\u{e007f}' { continue }
+    if not (c.is_space() or unicode.is_default_ignorable(c)) { continue }
+
+    inside = if c.is_space() { "San{c}Jose" } else { "San Jo{c}se" }
+    for name in [inside, "{c} San Jose", "San {c} Jose", "San Jose {c}"] {
+      expect summarize(series, [california, Place { ..costa_rica, name }]) fails :name_clash(1)
+      expect announce(series, [california, Place { ..california, name }])
+        == announce(series, [california])
+    }
+  }
+}
+
+test "names that look different are different" {
+  england = "\u{1f3f4}\u{e0067}\u{e0062}\u{e0065}\u{e006e}\u{e0067}\u{e007f}"
+  wales = "\u{1f3f4}\u{e0067}\u{e0062}\u{e0077}\u{e006c}\u{e0073}\u{e007f}"
+  (a, b) = each(("La Grange", "Lagrange"), ("San Jose", "San Jos\u{e9}"), (england, wales))
+  places = [a, b].map(name => Place { ..city("UTC"), name })
+  expect announce(spring_calls(), places).starts_with("{a} and {b} (UTC): ")
 }
 
 test "one name for two zones is accepted until their clocks part" {
