@@ -23,4 +23,4 @@
 - If two exceptions are equally near the usual time on one date, the one whose time occurs first in the series is told as the change, and the other as extra.
 - "1 hour earlier than usual" compares what the local clock shows. It doesn't say whose clocks changed, or whether the organizer moved the call.
 - Dates become a run ("Tuesdays from … to …") only if that's shorter than listing them. A run skips at most two dates in a row, and a monthly series has no run of its own.
-- Names are compared without regard to case or surrounding spaces, and a name that's given twice with the same label is listed once. If a name has a comma, slashes separate it from those beside it.
+- Names are compared without regard to case, invisible characters, or the kind and number of spaces around their words. Letters that look alike in different alphabets are different. A name that's given twice with the same label is listed once. If a name has a comma, slashes separate it from those beside it.

@@ -49,7 +49,7 @@ The words are English. For another language or layout, `summarize(occurrences, p
 Both calls fail with a `Problem`, which prints as a sentence, if:
 - there are no occurrences, or no places
 - an occurrence ends before it starts, has a fraction of a second, or is outside the years 2 to 9997
-- a name is blank, or a name or the title has a line break or another control character
+- a name is blank or invisible, or a name or the title has a line break or another control character
 - two places have the same name, and their clocks differ
 
 ## What's proved
@@ -67,9 +67,9 @@ Of the lines that `summarize` returns:
 - Unless zones are hidden, each place's label is true of its own zone. It covers the start and the end of every occurrence, and has nothing else.
 - A place's abbreviations have no offsets if, and only if, each is on the short list in labels.stet with the offset that it has here, and no place in the announcement uses it for another.
 
-Both calls refuse the input that's listed above, and no other. The reason that they give is true of the item that it names.
+Both calls refuse the input that's listed above, and no other. The reason that they give is true of the item that it names. Telling whether two names are the same is only tested, with every kind of space and invisible character.
 
-These proofs are about calls that return. They rely on Stet's `zone`, `time` and `unicode` libraries, which say what a zone's clocks show and whether two names are the same. Some indexes and sums are only checked at run time, where a failure would be a panic.
+These proofs are about calls that return. They rely on Stet's `zone`, `time` and `unicode` libraries, which say what a zone's clocks show and which characters can be seen. Some indexes and sums are only checked at run time, where a failure would be a panic.
 
 ## What's only tested
 The proofs stop where a draft is put into words. So the printing of names, labels, dates, weekdays, times, offsets and next-day marks is only tested:

@@ -85,7 +85,21 @@ pub fn is_good_name(name: Str) -> Bool {
     == (is_one_line(name)
       and any c in name.chars { not c.is_space() and not unicode.is_default_ignorable(c) })
 
-  name.chars.any(c => not c.is_space()) and is_one_line(name)
+  name.chars.any(c => not c.is_space() and not unicode.is_default_ignorable(c))
+    and is_one_line(name)
+}
+
+// Two names are the same if they have the same key, which leaves out what a reader wouldn't notice.
+pub fn name_key(name: Str) -> Text {
+  var visible = ""
+  for c in name.chars {
+    // Tag characters are all that tells the flags of England, Scotland and Wales apart.
+    if not unicode.is_default_ignorable(c) or c is '\u{e0020}'..='\u{e007f}' {
+      visible.push_char(c)
+    }
+  }
+
+  unicode.name_key(unicode.words(visible).join(" "))
 }
 
 pub fn check_title(title: Str) fails Problem {

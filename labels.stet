@@ -167,7 +167,7 @@ fn Label.mark(self) -> Text {
 fn name_list(given: [Text]) -> Text {
   var seen = Set<Text>(), names = List<Text>()
   for name in given {
-    if seen.add(unicode.name_key(name)) { names.push(unicode.trim(name)) }
+    if seen.add(input.name_key(name)) { names.push(unicode.trim(name)) }
   }
 
   // Commas couldn't set "Portland, Oregon" apart from the next name.

@@ -2,7 +2,6 @@
 
 pub module
 
-import unicode
 import ./clocks
 import ./drafts
 import ./input
@@ -97,19 +96,19 @@ fn check_names_differ(summary: [Line], places: [Place]) fails Problem {
   for number, line in summary {
     for done, at in line.places {
       invariant every i in 0..number {
-        every other in summary[i].places { line_of.get(unicode.name_key(places[other].name)) == i }
+        every other in summary[i].places { line_of.get(input.name_key(places[other].name)) == i }
       }
 
       invariant every k in 0..done {
-        line_of.get(unicode.name_key(places[line.places[k]].name)) == number
+        line_of.get(input.name_key(places[line.places[k]].name)) == number
       }
 
       invariant every key, i in line_of {
         0 <= i <= number
-          and any other in summary[i].places { unicode.name_key(places[other].name) == key }
+          and any other in summary[i].places { input.name_key(places[other].name) == key }
       }
 
-      if line_of.get_or_insert(unicode.name_key(places[at].name), number) != number {
+      if line_of.get_or_insert(input.name_key(places[at].name), number) != number {
         fail :name_clash(at)
       }
     }
@@ -119,7 +118,7 @@ fn check_names_differ(summary: [Line], places: [Place]) fails Problem {
 // The claims are written in terms of these definitions, which are never compiled.
 
 spec fn have_same_name(a: Place, b: Place) -> Bool {
-  unicode.name_key(a.name) == unicode.name_key(b.name)
+  input.name_key(a.name) == input.name_key(b.name)
 }
 
 // Whether some place has this one's name, and clocks that differ from its.
