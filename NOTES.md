@@ -2,8 +2,11 @@
 
 ## Open questions about the spec
 - **Do places agree if only their abbreviations differ?** We say yes. Two places agree when their clocks show the same date and time at the start and the end of every occurrence. So London and Lisbon share a line, and each keeps its own abbreviations.
-- **Which abbreviations have two meanings?** No list of them is complete, so we assume that all do, apart from a short list of well-known ones. Even one of those carries its offset if the announcement uses it for some other offset.
+- **Which abbreviations have two meanings?** No list of them is complete, so we assume that all do, apart from a short list of well-known ones. One that's ever had a second meaning is left off it, even EST and WET. Even one of those carries its offset if the announcement uses it for some other offset.
 - **What is a day shift?** We take it to be an exception that crosses midnight, so that it falls on another day than usual. A difference between places shows in each line's own weekdays and dates, and no place is treated as the home of the event.
+- **Is the usual time a start, or a start and an end?** We count both, along with any offsets that they carry, which gives the fewest exceptions. So if five calls start at 10:00 and all end differently, and two are 13:00–14:00, the five are "3 hours earlier than usual". The alternative is to find the commonest start first.
+- **Should a clock change be spelled out if the dates are only listed?** We only say `Except` of a date in a run. So in a monthly series, or one of two dates, a call that a clock change moves comes after `Also`, with its right weekday and time but no "1 hour earlier" or "moved to". The alternative is to list its date in the headline and then cross it out.
+- **Which call moved, if a day has several?** Occurrences don't say which series they belong to, so we take the nearest. If the morning call is canceled and the evening one isn't, that's told as the morning call "starting 8 hours later than usual". The alternative is for the caller to name each occurrence's series.
 
 ## Rules that must always hold
 1. If I follow my place's line, I turn up for every occurrence at the right time, I know when it ends, and I never turn up for one that isn't there.
@@ -11,7 +14,8 @@
 3. If my clock shows a stated time twice that night, I'm given its offset. If a clock change would make two bare times suggest the wrong length, I'm given both offsets.
 4. If a zone's abbreviation could mean two things, I'm given its offset.
 5. I'm told my own weekday, and I'm told when the event ends on another day.
-6. The time that's given as usual is the one that I'll see most often.
+6. The start and end that are given as usual are the ones that I'll be told most often.
+7. If my usual call is said to have moved, it's to the nearest session that day, and not to one that's further off.
 
 ## Other rules that a user would notice
 - Lines are in the order of their first places, and places with the same label are named together.

@@ -10,7 +10,7 @@ Announces an event or a series to people in several time zones. Places whose clo
     Tokyo (JST): Tuesdays from 2 Mar to 20 Apr 2027 at 23:00–00:00 (ends the next day)
       Except Tue 2 Mar and Tue 9 Mar 2027: moved to Wed 3 Mar and Wed 10 Mar 2027 at 00:00–01:00, starting 1 hour later than usual
 
-That's from demo/main.stet. The dates after `Except` don't have the usual time, and those after `Also` are extra. A time carries its offset, as in `01:30 UTC+1`, if it happens twice, or if the clocks change during the event and haven't changed back by its end.
+That's from demo/main.stet. The dates after `Except` are the headline's, at another time. Those after `Also` come as well as the headline's. A time carries its offset, as in `01:30 UTC+1`, if it happens twice, or if the clocks change during the event and haven't changed back by its end.
 
 ## Using it
 Add this folder to your program with `stet add DIR local/manyplaces`. The package reads no clock and no file.
@@ -49,7 +49,7 @@ The words are English. For another language or layout, `summarize(occurrences, p
 Both calls fail with a `Problem`, which prints as a sentence, if:
 - there are no occurrences, or no places
 - an occurrence ends before it starts, has a fraction of a second, or is outside the years 2 to 9997
-- a name is blank or invisible, or a name or the title has a line break or another control character
+- a name is blank or invisible, or a name or the title has a line break, another control character or a mark that changes the direction of text
 - two places have the same name, and their clocks differ
 
 ## What's proved
@@ -65,7 +65,7 @@ Of the lines that `summarize` returns:
 - A date after `Except` is in the headline, and is replaced once. The row is right about how much earlier or later it starts, and about the date that it moves to.
 - If several occurrences could replace such a date, none starts nearer to the usual time than the one that does. That counts all those on the date, and those within 6 hours across midnight.
 - Unless zones are hidden, each place's label is true of its own zone. It covers the start and the end of every occurrence, and has nothing else.
-- A place's abbreviations have no offsets if, and only if, each is on the short list in labels.stet with the offset that it has here, and no place in the announcement uses it for another.
+- A place's abbreviations have no offsets if, and only if, each is on the short list in labels.stet with the offset that it has here, and no place in the announcement uses it for another at any start or end.
 
 Both calls refuse the input that's listed above, and no other. The reason that they give is true of the item that it names. Telling whether two names are the same is only tested, with every kind of space and invisible character.
 
@@ -78,4 +78,4 @@ The proofs stop where a draft is put into words. So the printing of names, label
 
 It's only tested that the abbreviations on the short list have one meaning. The tz database has never had a second meaning for them, and none is among those that the tests know to be doubtful.
 
-So are the choices that don't change what an announcement means: the order of lines and rows, which time is the usual one in a tie, when dates become a run, which dates of other times the headline takes in and crosses out, and which of a zone's names count as abbreviations.
+So are the choices that don't change what an announcement means: the order of lines and rows, which time is the usual one in a tie, when dates become a run, which dates of other times the headline takes in and crosses out, whether a change within 6 hours of the usual time is told as a move across midnight, and which of a zone's names count as abbreviations.
