@@ -1,12 +1,9 @@
 # Notes
 
 ## Open questions about the spec
-- **Do places agree if only their abbreviations differ?** We say yes. Two places agree when their clocks show the same date and time at the start and the end of every occurrence. So London and Lisbon share a line, and each keeps its own abbreviations.
-- **Which abbreviations have two meanings?** No list of them is complete, so we assume that all do, apart from a short list of well-known ones. One that's ever had a second meaning is left off it, even EST and WET. Even one of those carries its offset if the announcement uses it for some other offset.
-- **What is a day shift?** We take it to be an exception that crosses midnight, so that it falls on another day than usual. A difference between places shows in each line's own weekdays and dates, and no place is treated as the home of the event.
-- **Is the usual time a start, or a start and an end?** We count both, along with any offsets that they carry, which gives the fewest exceptions. So if five calls start at 10:00 and all end differently, and two are 13:00–14:00, the five are "3 hours earlier than usual". The alternative is to find the commonest start first.
-- **Should a clock change be spelled out if the dates are only listed?** We only say `Except` of a date in a run. So in a monthly series, or one of two dates, a call that a clock change moves comes after `Also`, with its right weekday and time but no "1 hour earlier" or "moved to". The alternative is to list its date in the headline and then cross it out.
-- **Which call moved, if a day has several?** Occurrences don't say which series they belong to, so we take the nearest. If the morning call is canceled and the evening one isn't, that's told as the morning call "starting 8 hours later than usual". The alternative is for the caller to name each occurrence's series.
+- **Should a monthly run be cut short to print fewer dates?** We say no, since its runs are "as for weekly runs". Each goes on for as long as it can, and ends at a date of its pattern that's out of step. So the 15th of January, February, March and June is four listed dates, and not a run "plus" one. The alternative is to search for the best places to cut, in weekly runs too.
+- **Whose dates are counted, if two headlines take in different ones?** We count the dates that each headline prints, and those that it leaves to `Also` and the other takes in. Otherwise two usual dates and one that a clock change moves would never be one run. The alternative is to count the whole line, which that run doesn't shorten.
+- **Is a call on the first Tuesday at one time and the third at another one series, or two?** We say one if the times are within 6 hours, since a clock change could explain that, and otherwise two. The alternative is for the caller to name each occurrence's series.
 
 ## Rules that must always hold
 1. If I follow my place's line, I turn up for every occurrence at the right time, I know when it ends, and I never turn up for one that isn't there.
@@ -16,8 +13,17 @@
 5. I'm told my own weekday, and I'm told when the event ends on another day.
 6. The start and end that are given as usual are the ones that I'll be told most often.
 7. If my usual call is said to have moved, it's to the nearest session that day, and not to one that's further off.
+8. If I work out my line's monthly pattern on a calendar, and apply its skips and exceptions, I get exactly my occurrences. A second Wednesday is never called the first.
+9. If my dates are, apart from clock changes, three or more in an unbroken monthly pattern, I get one run. A call that a clock change moves comes after `Except`, and never after `Also`.
 
 ## Other rules that a user would notice
+- Places agree when their clocks show the same date and time at the start and the end of every occurrence. So London and Lisbon share a line, and each keeps its own abbreviations.
+- Only an abbreviation that has never had a second meaning goes without its offset, so EST and WET have theirs. Even such a one has its offset if the announcement uses it for some other offset.
+- A day shift is an exception that crosses midnight. A difference between places shows in each line's own weekdays and dates, and no place is the home of the event.
+- The usual time is a start and an end together. So if five calls start at 10:00 and all end differently, and two are 13:00–14:00, the five are "3 hours earlier than usual".
+- The nearest session is the one that moved, even if it's really another series' and the usual one was canceled.
+- Only a date in a run comes after `Except`. If the dates form no run, a call at another time comes after `Also`, even if a clock change moved it.
+- An event during which the clocks change and change back needs no offsets.
 - Lines are in the order of their first places, and places with the same label are named together.
 - An occurrence is an exception if its start, its end or the offsets that it carries differ from the usual ones. A different weekday at the usual time is just another date.
 - If two times are equally common, the usual one is the one that occurs first.
@@ -26,5 +32,15 @@
 - An exception is told as a move across midnight only if it's within 6 hours of the usual time.
 - If two exceptions are equally near the usual time on one date, the one whose time occurs first in the series is told as the change, and the other as extra.
 - "1 hour earlier than usual" compares what the local clock shows. It doesn't say whose clocks changed, or whether the organizer moved the call.
-- Dates become a run ("Tuesdays from … to …") only if that's shorter than listing them. A run skips at most two dates in a row, and a monthly series has no run of its own.
+- Dates become a run ("Tuesdays from … to …") only if that's shorter than listing them. A run skips at most two dates in a row.
+- A monthly run begins "monthly on", "every other month on" or "every N months on", for N from 3 to 6. Then comes one of five forms, whose words no preference changes:
+  1. "the last Friday", or the first, second, third or fourth.
+  2. "the first and third Fridays", or the second and fourth.
+  3. "the 1st" to "the 28th", or "the last day". Only in this form do a run's ends and skipped dates have their weekdays.
+  4. The day after form 1 or 2, as in "the Wednesday after the first Tuesday".
+  5. The day before form 1 or 2, as in "the Tuesday before the first Wednesday".
+- In forms 4 and 5, months are counted by the weekday that's named second, starting with the run's first date.
+- A headline or a row uses a monthly pattern, in its line's own dates, if that prints fewer dates than weekly runs or a list. If it prints as many, it only replaces "every 4 weeks" or a longer step.
+- Among monthly patterns that tie, the lowest form wins, then the shorter step, and then "last" before "fourth". But a headline first takes the one that leaves out the fewest calls within 6 hours of the usual time, as rule 9 needs.
+- Under a monthly headline, `Except` and "moved to" list their dates one by one.
 - Names are compared without regard to case, invisible characters, or the kind and number of spaces around their words. Letters that look alike in different alphabets are different. A name that's given twice with the same label is listed once. If a name has a comma, slashes separate it from those beside it.
