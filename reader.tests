@@ -1,7 +1,7 @@
 // Reads an announcement as a person would, knowing only the calendar and their own clock. It calls
 // none of the package's code, so that it can't share a mistake with it.
 
-import time { Date }
+import time { Date, YearMonth }
 import zone { Zone }
 import ./input { Occurrence }
 
@@ -92,27 +92,93 @@ fn weekday_in(word: Str) -> Int? {
   weekdays.find_where(name => word.starts_with(name)).map(at => at + 1)
 }
 
-fn read_schedule(text: Str) -> List<Date> {
+pub fn read_schedule(text: Str) -> List<Date> {
   if not text.contains(" from ") { return read_dates(text, needs_weekdays: true) }
   (series, extras) = text.cut_text(", plus ")
   (rhythm, runs) = around(series, " from ")
-  (meets_on, weeks) = read_rhythm(rhythm)
 
   // A rhythm with just one weekday has already named it for all the dates of its runs.
-  needs_weekdays = meets_on.size > 1
+  needs_weekdays = if is_monthly(rhythm) {
+    rhythm.words().all(word => weekday_in(word) is none)
+  } else {
+    read_rhythm(rhythm).0.size > 1
+  }
+
   var dates = read_dates(extras else "", needs_weekdays: true)
   for run in runs.replace(", from ", " and from ").split_text(" and from ") {
     (span, but_not) = run.cut_text(" (but not ")
     [first, last] = read_dates(span, needs_weekdays) else panic("'{span}' isn't two dates")
     skipped = read_dates(but_not else "", needs_weekdays)
-    beats = first.through(last).filter(
-      date => meets_on.has(date.weekday()) and time.days_between(first, date) / 7 % weeks == 0
-    )
+    beats = if is_monthly(rhythm) {
+      monthly_beats(rhythm, first, last)
+    } else {
+      weekly_beats(rhythm, first, last)
+    }
+
     expect beats.has(first) and beats.has(last) and skipped.all(date => beats.has(date))
     dates.append(beats.filter(date => not skipped.has(date)))
   }
 
   dates
+}
+
+pub fn is_monthly(text: Str) -> Bool { text.contains(" on the ") }
+
+fn weekly_beats(rhythm: Str, first: Date, last: Date) -> List<Date> {
+  (meets_on, weeks) = read_rhythm(rhythm)
+  first.through(last).filter(
+    date => meets_on.has(date.weekday()) and time.days_between(first, date) / 7 % weeks == 0
+  )
+}
+
+// Turns the pages of a calendar, starting with the one that gives the first date.
+pub fn monthly_beats(rhythm: Str, first: Date, last: Date) -> List<Date> {
+  (how_often, days) = around(rhythm, " on the ")
+  step = match how_often.words().list() {
+    ["monthly"] => 1
+    ["every", "other", "month"] => 2
+    ["every", count, "months"] if 3 <= number(count) <= 6 => number(count)
+    else => panic("what's '{how_often}'?")
+  }
+
+  nearby = [-1, 0, 1].filter_map(months => first.year_month().plus_months(months))
+  var page = nearby.first_where(month => dates_on_page(days, month).has(first))
+    else panic("{first} isn't on the {days}")
+  var beats = List<Date>()
+  while dates_on_page(days, page)[0] <= last {
+    beats.append(dates_on_page(days, page).filter(date => first <= date <= last))
+    page = page.plus_months(step) else break
+  }
+
+  beats
+}
+
+// Returns the dates that words such as "last Friday" mean for one month.
+pub fn dates_on_page(days: Str, month: YearMonth) -> List<Date> {
+  for (link, days_later) in [(" after the ", 1), (" before the ", -1)] {
+    if days.cut_text(link) is (actual, some(base)) {
+      dates = dates_on_page(base, month).filter_map(date => date.plus_days(days_later))
+      expect dates.all(date => weekday_in(actual) == date.weekday())
+      expect actual.ends_with("s") == (dates.size > 1)
+      return dates
+    }
+  }
+
+  page = month.first_day().through(month.last_day())
+  if days == "last day" { return [page[page.size - 1]] }
+  (weeks, name) = days.cut_last(' ')
+  weekday = name else return [page[number(days[..days.size - 2]) - 1]]
+  expect weekday.ends_with("s") == weeks.contains(" and ")
+
+  column = page.filter(date => weekday_in(weekday) == date.weekday())
+  weeks.split_text(" and ").map(week => match week {
+    "first" => column[0]
+    "second" => column[1]
+    "third" => column[2]
+    "fourth" => column[3]
+    "last" => column[column.size - 1]
+    else => panic("what's '{week}'?")
+  })
 }
 
 // Returns the weekdays, and the number of weeks from one round of them to the next.

@@ -1,13 +1,17 @@
 // Finds a short way to describe a set of dates exactly, such as "Tuesdays from 2 Mar to 20 Apr".
 
 import time { Date, DayNumber }
+import ./months { MonthDay }
 
 // From 1 for Monday to 7 for Sunday.
 pub type Weekday = Int where 1 <= it <= 7
 
-// A run in this rhythm goes forward `step` days at a time, and meets whenever it lands on one of
-// the weekdays. The step is either one day or several whole weeks.
-pub data Rhythm { weekdays: List<Weekday>, step: Size } where step >= 1
+// The days that a series can meet on.
+pub type Pattern = weekly(List<Weekday>) | monthly(MonthDay)
+
+// A run in this rhythm goes forward a step at a time, and meets whenever it lands on the pattern. A
+// weekly step counts days, and is either one or several whole weeks. A monthly step counts months.
+pub data Rhythm { pattern: Pattern, step: Size } where step >= 1
 
 // Every day of a rhythm from `first` to `last`, apart from those that are skipped.
 pub data Run { first: DayNumber, last: DayNumber, skipped: List<DayNumber> = [] }
@@ -15,7 +19,7 @@ pub data Run { first: DayNumber, last: DayNumber, skipped: List<DayNumber> = [] 
 // The days of some runs, and the other days that fit none of them.
 pub data Schedule { rhythm: Rhythm, runs: List<Run> = [], others: List<DayNumber> = [] }
 
-const daily = Rhythm { weekdays: [1, 2, 3, 4, 5, 6, 7], step: 1 }
+const daily = Rhythm { pattern: :weekly([1, 2, 3, 4, 5, 6, 7]), step: 1 }
 
 // After a longer gap, it takes fewer dates to end the run and start another.
 const max_skipped_in_a_row = 2
@@ -43,17 +47,39 @@ pub fn describe(days: [DayNumber]) -> Schedule {
   best
 }
 
+fn Pattern.has(self, day: DayNumber) -> Bool {
+  match self {
+    :weekly(weekdays) => weekdays.has(weekday(day))
+    :monthly(month_day) => month_day.has(day)
+  }
+}
+
+// Returns where one of its days is, in the unit that steps count.
+fn Pattern.position(self, day: DayNumber) -> Int {
+  if self is :monthly(month_day) { month_day.month_of(day) } else { day }
+}
+
+// Whether the rhythm has this day, if it's counted from `first`.
+pub fn Rhythm.lands_on(self, first: DayNumber, day: DayNumber) -> Bool {
+  @pattern.has(day) and (@pattern.position(day) - @pattern.position(first)) % @step == 0
+}
+
+// How many days a walk through the calendar can go forward at a time, and miss none of a run's.
+fn Rhythm.stride(self) -> Size {
+  if @pattern is :weekly(_) { @step } else { 1 }
+}
+
 pub fn Rhythm.days_of(self, run: Run) -> List<DayNumber> {
   claim every day: DayNumber { result.has(day) == @meets_on(run, day) }
 
   skipped = Set.of(run.skipped)
   var days = List<DayNumber>(), day: Int = run.first
   while day <= run.last {
-    invariant day >= run.first and (day - run.first) % @step == 0
+    invariant day >= run.first and (day - run.first) % @stride() == 0
     invariant every each: DayNumber { days.has(each) == (each < day and @meets_on(run, each)) }
 
-    if @weekdays.has(weekday(day)) and not skipped.has(day) { days.push(day) }
-    day += @step
+    if @lands_on(run.first, day) and not skipped.has(day) { days.push(day) }
+    day += @stride()
   }
 
   days
@@ -61,9 +87,12 @@ pub fn Rhythm.days_of(self, run: Run) -> List<DayNumber> {
 
 // Roughly how many things a reader has to take in.
 pub fn Schedule.length(self) -> Int {
-  extra_weekdays = if @runs.is_empty() or @rhythm == daily { 0 } else { @rhythm.weekdays.size - 1 }
-  extra_weekdays + @runs.sum(run => 2 + run.skipped.size) + @others.size
+  if @runs.is_empty() or @rhythm == daily { return @dates_printed() }
+  :weekly(weekdays) = @rhythm.pattern else return @dates_printed()
+  weekdays.size - 1 + @dates_printed()
 }
+
+pub fn Schedule.dates_printed(self) -> Int { @runs.sum(run => 2 + run.skipped.size) + @others.size }
 
 fn likely_rhythms(days: [DayNumber]) -> List<Rhythm> {
   claim every rhythm in result { rhythm.is_sayable() }
@@ -71,12 +100,12 @@ fn likely_rhythms(days: [DayNumber]) -> List<Rhythm> {
   var rhythms: List<Rhythm> = [daily]
   weekdays = commonest_first(days.map(day => weekday(day)))
   for count in 1..=weekdays.size {
-    rhythms.push(Rhythm { weekdays: weekdays[..count].sorted(), step: 1 })
+    rhythms.push(Rhythm { pattern: :weekly(weekdays[..count].sorted()), step: 1 })
   }
 
   gaps = List.filled_by(max(days.size - 1, 0), at => days[at + 1] - days[at])
   if commonest_first(gaps).first() is some(step) and step > 7 and step % 7 == 0 {
-    rhythms.push(Rhythm { weekdays: [weekdays[0]], step })
+    rhythms.push(Rhythm { pattern: :weekly([weekdays[0]]), step })
   }
 
   rhythms
@@ -98,8 +127,8 @@ fn fit(days: [DayNumber], rhythm: Rhythm) -> Schedule {
   claim result.has_exactly(days) and result.is_tidy()
 
   var schedule = Schedule { rhythm }
-  schedule.others = days.filter(day => not rhythm.weekdays.has(weekday(day)))
-  candidates = days.filter(day => rhythm.weekdays.has(weekday(day)))
+  schedule.others = days.filter(day => not rhythm.pattern.has(day))
+  candidates = days.filter(day => rhythm.pattern.has(day))
 
   var from = 0
   while from < candidates.size {
@@ -139,7 +168,7 @@ fn fit(days: [DayNumber], rhythm: Rhythm) -> Schedule {
 // Returns the longest run that these days begin with, and how many of them it has.
 fn longest_run(days: [DayNumber], rhythm: Rhythm) -> (Run, Size) {
   require not days.is_empty()
-  proved require is_ascending(days) and every day in days { rhythm.weekdays.has(weekday(day)) }
+  proved require is_ascending(days) and every day in days { rhythm.pattern.has(day) }
 
   claim 1 <= result.1 <= days.size
   claim result.0.first == days[0] and result.0.last == days[result.1 - 1]
@@ -151,7 +180,7 @@ fn longest_run(days: [DayNumber], rhythm: Rhythm) -> (Run, Size) {
     invariant run.first == days[0] and run.last == days[at - 1] and rhythm.is_tidy(run)
 
     skipped = rhythm.skipped_between(run.last, days[at]) else return (run, at)
-    proof same_steps(run.first, run.last, rhythm.step)
+    proof same_steps(rhythm, run.first, run.last)
     run.skipped.extend(skipped)
     run.last = days[at]
   }
@@ -163,24 +192,26 @@ fn longest_run(days: [DayNumber], rhythm: Rhythm) -> (Run, Size) {
 // are too many, or if its steps miss the later day.
 fn Rhythm.skipped_between(self, from: DayNumber, to: DayNumber) -> List<DayNumber>? {
   claim if result is some(skipped) {
-    (to - from) % @step == 0 and is_ascending(skipped) and every day: DayNumber {
+    @lands_on(from, to) and is_ascending(skipped) and every day: DayNumber {
       skipped.has(day) == (from < day < to and @lands_on(from, day))
     }
   }
 
-  var skipped = List<DayNumber>(), day = from + @step
+  if not @lands_on(from, to) { return none }
+
+  var skipped = List<DayNumber>(), day = from + @stride()
   while day < to {
-    invariant day > from and (day - from) % @step == 0 and is_ascending(skipped)
+    invariant day > from and (day - from) % @stride() == 0 and is_ascending(skipped)
     invariant every each: DayNumber {
       skipped.has(each) == (from < each < day and each < to and @lands_on(from, each))
     }
 
-    if @weekdays.has(weekday(day)) { skipped.push(day) }
+    if @lands_on(from, day) { skipped.push(day) }
     if skipped.size > max_skipped_in_a_row { return none }
-    day += @step
+    day += @stride()
   }
 
-  if day == to { skipped } else { none }
+  skipped
 }
 
 // The claims are written in terms of these definitions, which are never compiled.
@@ -189,11 +220,6 @@ pub spec fn is_ascending(days: [DayNumber]) -> Bool {
   every i in 0..days.size {
     every j in 0..i { days[j] < days[i] }
   }
-}
-
-// Whether the rhythm has this day, if it's counted from `first`.
-pub spec fn Rhythm.lands_on(self, first: DayNumber, day: DayNumber) -> Bool {
-  @weekdays.has(weekday(day)) and (day - first) % @step == 0
 }
 
 pub spec fn Rhythm.meets_on(self, run: Run, day: DayNumber) -> Bool {
@@ -213,11 +239,13 @@ pub spec fn Schedule.has_exactly(self, days: [DayNumber]) -> Bool {
 
 pub spec fn Schedule.is_empty(self) -> Bool { @runs.size == 0 and @others.size == 0 }
 
-// Whether there's a phrase for it: some different weekdays, or one weekday every few weeks.
+// Whether there's a phrase for it: some different weekdays, one weekday every few weeks, or a day
+// of the month at least twice a year.
 pub spec fn Rhythm.is_sayable(self) -> Bool {
-  @weekdays.size > 0
-    and (every i in 1..@weekdays.size { @weekdays[i - 1] < @weekdays[i] })
-    and (@step == 1 or (@step > 7 and @step % 7 == 0 and @weekdays.size == 1))
+  :weekly(weekdays) = @pattern else return @step <= 6
+  weekdays.size > 0
+    and (every i in 1..weekdays.size { weekdays[i - 1] < weekdays[i] })
+    and (@step == 1 or (@step > 7 and @step % 7 == 0 and weekdays.size == 1))
 }
 
 // Whether the run meets on its first and last days, and only skips days that it would have met on.
@@ -239,9 +267,7 @@ pub spec fn Schedule.is_tidy(self) -> Bool {
     and every day in @others { not @has_in_a_run(day) }
 }
 
-proof fn same_steps(first: Int, later: Int, step: Int) {
-  require step >= 1 and later >= first and (later - first) % step == 0
-  claim every day: DayNumber {
-    if day >= later { (day - first) % step == (day - later) % step }
-  }
+proof fn same_steps(rhythm: Rhythm, first: DayNumber, later: DayNumber) {
+  require rhythm.lands_on(first, later)
+  claim every day: DayNumber { rhythm.lands_on(first, day) == rhythm.lands_on(later, day) }
 }

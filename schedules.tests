@@ -7,7 +7,7 @@ fn run(first: Int, last: Int, skipped: [Int] = []) -> Run {
   Run { first: 20_877 + first, last: 20_877 + last, skipped: march(skipped) }
 }
 
-const tuesdays = Rhythm { weekdays: [2], step: 1 }
+const tuesdays = Rhythm { pattern: :weekly([2]), step: 1 }
 
 test "weekdays are the calendar's" (day: DayNumber) {
   expect weekday(day) == Date.from_day_number(day).weekday()
@@ -30,8 +30,9 @@ test "a week that's moved to another day is skipped, and that day is listed" {
 
 test "it finds daily, thrice-weekly and fortnightly series" {
   expect describe(march([3, 4, 5])).rhythm == daily
-  expect describe(march([1, 3, 5, 8, 10, 12])).rhythm == Rhythm { weekdays: [1, 3, 5], step: 1 }
-  expect describe(march([2, 16, 30, 44])).rhythm == Rhythm { weekdays: [2], step: 14 }
+  expect describe(march([1, 3, 5, 8, 10, 12])).rhythm
+    == Rhythm { pattern: :weekly([1, 3, 5]), step: 1 }
+  expect describe(march([2, 16, 30, 44])).rhythm == Rhythm { pattern: :weekly([2]), step: 14 }
 }
 
 test "a fortnightly series that slips a week is two runs" {

@@ -3,6 +3,7 @@
 import time { Date, DayNumber, TimeOfDay }
 import zone { OffsetSeconds }
 import ./clocks { ClockTime, Slot }
+import ./months { DayOfMonth, MonthDay, Weeks }
 import ./outlines { Departure, Outline }
 import ./schedules { Rhythm, Run, Schedule, Weekday }
 
@@ -82,7 +83,12 @@ fn Wording.schedule(self, schedule: Schedule) -> Text {
   others = join_with_and(@date_list(schedule.others, has_weekdays: true))
   if schedule.runs.is_empty() { return others }
 
-  has_weekdays = schedule.rhythm.weekdays.size > 1
+  // The rhythm's phrase may have given the weekday of all the runs' dates.
+  has_weekdays = match schedule.rhythm.pattern {
+    :weekly(weekdays) => weekdays.size > 1
+    :monthly(month_day) => month_day is not :by_weekday(_, _, _)
+  }
+
   runs = join_with_and(schedule.runs.map(run => @run(run, has_weekdays)))
   "{rhythm_phrase(schedule.rhythm)} {runs}{if others.is_empty() { "" } else { ", plus {others}" }}"
 }
@@ -94,10 +100,16 @@ fn Wording.run(self, run: Run, has_weekdays: Bool) -> Text {
 }
 
 fn rhythm_phrase(rhythm: Rhythm) -> Text {
-  weekdays = rhythm.weekdays
-  if rhythm.step == 14 { return "every other {weekday_name(weekdays[0])}" }
-  if rhythm.step > 1 {
-    return "every {rhythm.step / 7} weeks on {weekday_name(weekdays[0])}"
+  match rhythm.pattern {
+    :weekly(weekdays) => weekly_phrase(weekdays, rhythm.step)
+    :monthly(month_day) => "{months_phrase(rhythm.step)} on the {month_day_phrase(month_day)}"
+  }
+}
+
+fn weekly_phrase(weekdays: [Weekday], step: Size) -> Text {
+  if step == 14 { return "every other {weekday_name(weekdays[0])}" }
+  if step > 1 {
+    return "every {step / 7} weeks on {weekday_name(weekdays[0])}"
   }
 
   if weekdays.size == 7 { return "daily" }
@@ -109,6 +121,49 @@ fn rhythm_phrase(rhythm: Rhythm) -> Text {
   }
 
   join_with_and(weekdays.map(each => "{weekday_name(each)}s"))
+}
+
+fn months_phrase(step: Size) -> Text {
+  match step {
+    1 => "monthly"
+    2 => "every other month"
+    else => "every {step} months"
+  }
+}
+
+// Returns what follows "on the", such as "15th" or "Wednesday after the first Tuesday".
+fn month_day_phrase(month_day: MonthDay) -> Text {
+  match month_day {
+    :by_weekday(side, weeks, named) => {
+      plural = if weeks.is_pair() { "s" } else { "" }
+      base = "{weeks_phrase(weeks)} {weekday_name(named)}{plural}"
+      actual = "{weekday_name((named + side.days_later + 6) % 7 + 1)}{plural}"
+      match side {
+        :on => base
+        :after => "{actual} after the {base}"
+        :before => "{actual} before the {base}"
+      }
+    }
+    :numbered(number) => "{number}{ordinal_suffix(number)}"
+    :last_day => "last day"
+  }
+}
+
+table weeks_phrase(weeks: Weeks) -> Str {
+  :last              => "last"
+  :first             => "first"
+  :second            => "second"
+  :third             => "third"
+  :fourth            => "fourth"
+  :first_and_third   => "first and third"
+  :second_and_fourth => "second and fourth"
+}
+
+table ordinal_suffix(number: DayOfMonth) -> Str {
+  1 or 21 => "st"
+  2 or 22 => "nd"
+  3 or 23 => "rd"
+  else    => "th"
 }
 
 fn weekday_name(weekday: Weekday) -> Str { weekday_names[weekday - 1] }

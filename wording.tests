@@ -1,5 +1,6 @@
 import zone
 import ./clocks { End }
+import ./months { month_days }
 import ./reader
 import ./samples { day, hour }
 
@@ -55,12 +56,12 @@ test "the ends of a daily run have their weekdays" {
 }
 
 test rhythm_phrase {
-  Rhythm { weekdays: [2], step: 14 }            => "every other Tuesday"
-  Rhythm { weekdays: [2], step: 28 }            => "every 4 weeks on Tuesday"
-  Rhythm { weekdays: [6, 7], step: 1 }          => "Saturdays and Sundays"
-  Rhythm { weekdays: [1, 3, 5], step: 1 }       => "Mondays, Wednesdays and Fridays"
-  Rhythm { weekdays: [1, 2, 3, 4, 5], step: 1 } => "Mondays to Fridays"
-  Rhythm { weekdays: [1, 2, 3, 4, 7], step: 1 } => "Sundays to Thursdays"
+  Rhythm { pattern: :weekly([2]), step: 14 }            => "every other Tuesday"
+  Rhythm { pattern: :weekly([2]), step: 28 }            => "every 4 weeks on Tuesday"
+  Rhythm { pattern: :weekly([6, 7]), step: 1 }          => "Saturdays and Sundays"
+  Rhythm { pattern: :weekly([1, 3, 5]), step: 1 }       => "Mondays, Wednesdays and Fridays"
+  Rhythm { pattern: :weekly([1, 2, 3, 4, 5]), step: 1 } => "Mondays to Fridays"
+  Rhythm { pattern: :weekly([1, 2, 3, 4, 7]), step: 1 } => "Sundays to Thursdays"
 }
 
 test "a time's offset is shown in either style" {
@@ -110,7 +111,8 @@ test "every set of weekdays reads back from its phrase" {
   week: List<Weekday> = [1, 2, 3, 4, 5, 6, 7]
   for chosen in 1..128 {
     weekdays = week.filter(each => (chosen >> (each - 1)) % 2 == 1)
-    (named, weeks) = reader.read_rhythm(rhythm_phrase(Rhythm { weekdays, step: 1 }))
+    (named, weeks) =
+      reader.read_rhythm(rhythm_phrase(Rhythm { pattern: :weekly(weekdays), step: 1 }))
     expect named.sorted() == weekdays.map(each => Int(each)) and weeks == 1
   }
 }
@@ -118,7 +120,43 @@ test "every set of weekdays reads back from its phrase" {
 test "a rhythm of every few weeks reads back from its phrase" {
   weekday: Weekday = each(1..8)
   for weeks in 2..=60 {
-    phrase = rhythm_phrase(Rhythm { weekdays: [weekday], step: 7 * weeks })
+    phrase = rhythm_phrase(Rhythm { pattern: :weekly([weekday]), step: 7 * weeks })
     expect reader.read_rhythm(phrase) == ([Int(weekday)], weeks)
+  }
+}
+
+test months_phrase {
+  1 => "monthly"
+  2 => "every other month"
+  3 => "every 3 months"
+}
+
+test month_day_phrase {
+  :by_weekday(:on, :last, 5)               => "last Friday"
+  :by_weekday(:on, :second_and_fourth, 5)  => "second and fourth Fridays"
+  :by_weekday(:after, :first, 7)           => "Monday after the first Sunday"
+  :by_weekday(:after, :first_and_third, 5) => "Saturdays after the first and third Fridays"
+  :by_weekday(:before, :first, 1)          => "Sunday before the first Monday"
+  :last_day                                => "last day"
+}
+
+test "the days of a month have their suffixes" {
+  expect List.filled_by(28, at => month_day_phrase(:numbered(at + 1))).join(" ")
+    == "1st 2nd 3rd 4th 5th 6th 7th 8th 9th 10th 11th 12th 13th 14th 15th 16th 17th 18th 19th "
+      + "20th 21st 22nd 23rd 24th 25th 26th 27th 28th"
+}
+
+test "a run in every monthly rhythm reads back from its words" {
+  set_time_limit(120s)
+  dates = day("2027-01-01").through(day("2035-12-31")).map(date => date.day_number())
+  for month_day in month_days {
+    first = dates.first_where(each => month_day.has(each)) else panic("every month has one")
+    for step in 1..=6 {
+      rhythm = Rhythm { pattern: :monthly(month_day), step }
+      days = rhythm.days_of(Run { first, last: dates[dates.size - 1] })
+      runs: List<Run> = [Run { first, last: days[days.size - 1] }]
+      text = Wording {}.schedule(Schedule { rhythm, runs })
+      expect reader.read_schedule(text).map(date => date.day_number()) == days
+    }
   }
 }
