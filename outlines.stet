@@ -257,7 +257,7 @@ fn headline_with(replaceable: [DayNumber], usual_days: Set<DayNumber>) -> Schedu
     days.has(day) == (usual_days.has(day) or replaceable.has(day))
   }
 
-  whole = schedules.describe(days)
+  whole = schedules.describe_weekly(days)
   runs = whole.runs.filter(run => whole.rhythm.days_of(run).any(day => usual_days.has(day)))
   prove every run in runs { whole.runs.has(run) }
   prove every run in runs {

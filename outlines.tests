@@ -1,3 +1,4 @@
+import time
 import ./input { Occurrence }
 import ./lines
 import ./samples { calls, city, lasting, spring_calls }
@@ -104,5 +105,19 @@ test "a time that repeats in one week only is an exception, for its offset" {
   expect told(calls(4, "30 1 * * sun", "Europe/London", "2027-10-17"), "Europe/London") == """
     Sundays from 17 Oct to 7 Nov 2027 at 01:30–02:30
       Except Sun 31 Oct 2027: 01:30 UTC+1 to 01:30 UTC+0
+    """
+}
+
+test "the rows of a weekly series can be monthly" {
+  tuesdays = calls(26, "0 22 * * tue", "UTC", "2027-01-01")
+  late = tuesdays.map(each => {
+    start = each.start + if time.date(each.start).day <= 7 { 3h } else { 0h }
+    Occurrence { start, end: start + 30m }
+  })
+
+  expect told(late + calls(6, "0 12 15 * *", "UTC", "2027-01-01"), "UTC") == """
+    Tuesdays from 5 Jan to 29 Jun 2027 at 22:00–22:30
+      Except monthly on the first Tuesday from 5 Jan to 1 Jun 2027: moved to monthly on the first Wednesday from 6 Jan to 2 Jun 2027 at 01:00–01:30, starting 3 hours later than usual
+      Also monthly on the 15th from Fri 15 Jan to Tue 15 Jun 2027: 12:00–13:00
     """
 }

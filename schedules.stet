@@ -1,7 +1,7 @@
 // Finds a short way to describe a set of dates exactly, such as "Tuesdays from 2 Mar to 20 Apr".
 
 import time { Date, DayNumber }
-import ./months { MonthDay }
+import ./months { MonthDay, month_days }
 
 // From 1 for Monday to 7 for Sunday.
 pub type Weekday = Int where 1 <= it <= 7
@@ -24,6 +24,8 @@ const daily = Rhythm { pattern: :weekly([1, 2, 3, 4, 5, 6, 7]), step: 1 }
 // After a longer gap, it takes fewer dates to end the run and start another.
 const max_skipped_in_a_row = 2
 
+const max_months_in_a_step = 6
+
 // Day 0 was a Thursday.
 pub fn weekday(day: Int) -> Weekday {
   claim if DayNumber.of(day) is some(number) { result == Date.from_day_number(number).weekday() }
@@ -38,6 +40,19 @@ pub fn describe(days: [DayNumber]) -> Schedule {
   claim result.has_exactly(days) and result.is_tidy()
   claim if days.size > 0 { not result.is_empty() }
 
+  weekly = describe_weekly(days)
+  rhythm = best_monthly(days, weekly.dates_printed()) else return weekly
+  monthly = fit(days, rhythm)
+  if weekly.gives_way(monthly.dates_printed() - weekly.dates_printed()) { monthly } else { weekly }
+}
+
+// Does the same without monthly runs.
+pub fn describe_weekly(days: [DayNumber]) -> Schedule {
+  proved require is_ascending(days)
+
+  claim result.has_exactly(days) and result.is_tidy()
+  claim if days.size > 0 { not result.is_empty() }
+
   var best = Schedule { rhythm: daily, others: days }
   for rhythm in likely_rhythms(days) {
     schedule = fit(days, rhythm)
@@ -45,6 +60,50 @@ pub fn describe(days: [DayNumber]) -> Schedule {
   }
 
   best
+}
+
+// Whether a weekly schedule should be replaced by a monthly one that prints this many more dates.
+pub fn Schedule.gives_way(self, more_dates: Int) -> Bool {
+  more_dates < 0 or (more_dates == 0 and not @runs.is_empty() and @rhythm.step >= 28)
+}
+
+// Returns the monthly rhythm that makes a run and prints the fewest dates. It may pass over any
+// that would print more than the limit.
+fn best_monthly(days: [DayNumber], limit: Int) -> Rhythm? {
+  proved require is_ascending(days)
+
+  claim if result is some(rhythm) { rhythm.is_sayable() }
+
+  if days.size < 3 { return none }
+  var choices = List<Choice>()
+  for month_day in month_days {
+    // A run prints two dates, and each day that's outside its pattern is one more.
+    if misses_more_than(limit - 2, month_day, days) { continue }
+
+    candidates = days.filter(day => month_day.has(day))
+    for step in 1..=max_months_in_a_step {
+      rhythm = Rhythm { pattern: :monthly(month_day), step }
+      part = fit(candidates, rhythm)
+      if part.runs.is_empty() { continue }
+      printed = part.dates_printed() + days.size - candidates.size
+      choices.push(Choice { rhythm, printed, form: month_day.form() })
+    }
+  }
+
+  choices.min_by(choice => (choice.printed, choice.form, choice.rhythm.step))?.rhythm
+}
+
+data Choice { rhythm: Rhythm, printed: Int, form: Int }
+
+// It stops as soon as it knows, so that a long daily or weekly series costs next to nothing.
+fn misses_more_than(limit: Int, month_day: MonthDay, days: [DayNumber]) -> Bool {
+  var misses = 0
+  for day in days {
+    if not month_day.has(day) { misses += 1 }
+    if misses > limit { return true }
+  }
+
+  false
 }
 
 fn Pattern.has(self, day: DayNumber) -> Bool {
