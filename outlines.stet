@@ -25,7 +25,7 @@ const seconds_in_day = 86_400
 
 // Clock changes move a call by a few hours at most. One that's moved further reads better as
 // another time on its own day.
-const max_seconds_across_midnight = 6 * 3600
+const max_seconds_moved_by_clocks = 6 * 3600
 
 pub fn outline(line: Line) -> Outline {
   proved require line.has_commonest_as_usual()
@@ -56,7 +56,7 @@ pub fn outline(line: Line) -> Outline {
     }
 
     if not replacing.is_empty() {
-      replacements.push(replacement(timing.slot, replacing, shift))
+      replacements.push(replacement(timing.slot, replacing, shift, headline.is_monthly()))
     }
 
     if not added.is_empty() { additions.push(addition(timing.slot, added)) }
@@ -165,7 +165,7 @@ fn split_days(
   (replacing, added)
 }
 
-fn replacement(slot: Slot, days: [DayNumber], shift: Shift) -> Departure {
+fn replacement(slot: Slot, days: [DayNumber], shift: Shift, one_by_one: Bool) -> Departure {
   proved require is_ascending(days) and days.size > 0
 
   claim result.slot == slot
@@ -177,14 +177,20 @@ fn replacement(slot: Slot, days: [DayNumber], shift: Shift) -> Departure {
     and replaced.dates.is_tidy()
     and moves_to(replaced.dates, shift.days_later, result.dates)
 
-  dates = schedules.describe(days)
+  dates = row_dates(days, one_by_one)
   crossed_out = if shift.days_later == 0 {
     dates
   } else {
-    schedules.describe(days.map(day => day - shift.days_later))
+    row_dates(days.map(day => day - shift.days_later), one_by_one)
   }
 
   Departure { slot, dates, replaced: Replaced { dates: crossed_out, shift } }
+}
+
+fn row_dates(days: [DayNumber], one_by_one: Bool) -> Schedule {
+  proved require is_ascending(days)
+
+  if one_by_one { schedules.list(days) } else { schedules.describe(days) }
 }
 
 fn addition(slot: Slot, days: [DayNumber]) -> Departure {
@@ -200,7 +206,7 @@ fn addition(slot: Slot, days: [DayNumber]) -> Departure {
 }
 
 // Exceptions may be part of the usual series, or a series of their own on other weekdays. This
-// tries both readings, and keeps the shorter.
+// tries both readings and keeps the shorter, unless a monthly pattern does better.
 fn choose_headline(line: Line, usual_days: Set<DayNumber>) -> Schedule {
   proved require line.has_commonest_as_usual()
 
@@ -222,7 +228,43 @@ fn choose_headline(line: Line, usual_days: Set<DayNumber>) -> Schedule {
   weekdays = Set.of(usual_days.map(day => weekday(day)))
   wide = headline_with(replaceable, usual_days)
   narrow = headline_with(replaceable.filter(day => weekdays.has(weekday(day))), usual_days)
-  if narrow.length() < wide.length() { narrow } else { wide }
+  weekly = if narrow.length() < wide.length() { narrow } else { wide }
+
+  // Of two monthly patterns, the better may be the one with the calls that clock changes moved.
+  near = line.exceptions
+    .filter(timing => distance(line.usual.slot, timing.slot) <= max_seconds_moved_by_clocks)
+    .flat_map(timing => replaceable_by(timing, line.usual.slot))
+  wanted = Set.of(near.filter(day => not usual_days.has(day)))
+
+  // A stray session can stretch a run until it's no use, so the usual days are also tried alone.
+  monthly_headline(merge(replaceable, usual_days), usual_days, wanted, weekly)
+    else monthly_headline(merge([], usual_days), usual_days, wanted, weekly)
+    else weekly
+}
+
+// Returns a monthly headline from among these days, if there's one that should replace the weekly.
+fn monthly_headline(
+  days: [DayNumber],
+  usual_days: Set<DayNumber>,
+  wanted: Set<DayNumber>,
+  weekly: Schedule,
+) -> Schedule? {
+  proved require is_ascending(days)
+
+  claim if result is some(headline) { headline.is_tidy() and headline.covers(usual_days, days) }
+
+  // At worst, the weekly one leaves each of the days that it lacks to be listed.
+  limit = weekly.dates_printed() + max(days.size - weekly.days().size, 0)
+  monthly = try schedules.best_monthly(days, usual_days, wanted, limit)
+  more_dates = monthly.dates_printed() - weekly.dates_printed()
+  dropped = days_only_in(weekly, monthly)
+  if more_dates < 0 and not dropped.any(day => wanted.has(day)) { return monthly }
+
+  // A day that only one of them takes in comes after "Also" under the other, and counts against it.
+  gained = days_only_in(monthly, weekly)
+  more_in_rows =
+    schedules.describe(dropped).dates_printed() - schedules.describe(gained).dates_printed()
+  if weekly.gives_way(more_dates + more_in_rows) { monthly } else { none }
 }
 
 fn replaceable_by(timing: Timing, usual: Slot) -> List<DayNumber> {
@@ -237,8 +279,8 @@ fn replaceable_by(timing: Timing, usual: Slot) -> List<DayNumber> {
   days_of(timing).map(day => day - shift.days_later)
 }
 
-// Returns a schedule of all the usual days, and of the replaceable ones that share a run with them.
-// Naming any other would only make the reader cross it out again.
+// Returns a weekly schedule of all the usual days, and of the replaceable ones that share a run
+// with them.
 fn headline_with(replaceable: [DayNumber], usual_days: Set<DayNumber>) -> Schedule {
   claim result.is_tidy()
   claim every day: DayNumber {
@@ -249,31 +291,32 @@ fn headline_with(replaceable: [DayNumber], usual_days: Set<DayNumber>) -> Schedu
     }
   }
 
+  schedules.describe_weekly(merge(replaceable, usual_days)).trimmed_to(usual_days)
+}
+
+fn merge(replaceable: [DayNumber], usual_days: Set<DayNumber>) -> List<DayNumber> {
+  claim is_ascending(result)
+  claim every day: DayNumber {
+    result.has(day) == (usual_days.has(day) or replaceable.has(day))
+  }
+
   var days = usual_days.keys() + replaceable
   days.sort()
   days.dedup()
+  days
+}
 
-  prove every day: DayNumber {
-    days.has(day) == (usual_days.has(day) or replaceable.has(day))
-  }
+fn days_only_in(schedule: Schedule, other: Schedule) -> List<DayNumber> {
+  claim is_ascending(result)
 
-  whole = schedules.describe_weekly(days)
-  runs = whole.runs.filter(run => whole.rhythm.days_of(run).any(day => usual_days.has(day)))
-  prove every run in runs { whole.runs.has(run) }
-  prove every run in runs {
-    every day: DayNumber {
-      if whole.rhythm.meets_on(run, day) { days.has(day) }
-    }
-  }
-
-  Schedule { rhythm: whole.rhythm, runs, others: whole.others.filter(day => usual_days.has(day)) }
+  merge([], Set.of(schedule.days()).difference(Set.of(other.days())))
 }
 
 fn shift_between(usual: Slot, other: Slot) -> Shift {
   claim result.leads(usual, other)
 
   seconds = (other.start.time.ms_since_midnight() - usual.start.time.ms_since_midnight()) / 1000
-  crosses_midnight = seconds_in_day - seconds.abs() <= max_seconds_across_midnight
+  crosses_midnight = seconds_in_day - seconds.abs() <= max_seconds_moved_by_clocks
   days_later = if crosses_midnight { -seconds.sign() } else { 0 }
   Shift { seconds_later: seconds + days_later * seconds_in_day, days_later }
 }

@@ -41,8 +41,7 @@ pub fn describe(days: [DayNumber]) -> Schedule {
   claim if days.size > 0 { not result.is_empty() }
 
   weekly = describe_weekly(days)
-  rhythm = best_monthly(days, weekly.dates_printed()) else return weekly
-  monthly = fit(days, rhythm)
+  monthly = best_monthly(days, Set.of(days), Set(), weekly.dates_printed()) else return weekly
   if weekly.gives_way(monthly.dates_printed() - weekly.dates_printed()) { monthly } else { weekly }
 }
 
@@ -53,7 +52,7 @@ pub fn describe_weekly(days: [DayNumber]) -> Schedule {
   claim result.has_exactly(days) and result.is_tidy()
   claim if days.size > 0 { not result.is_empty() }
 
-  var best = Schedule { rhythm: daily, others: days }
+  var best = list(days)
   for rhythm in likely_rhythms(days) {
     schedule = fit(days, rhythm)
     if schedule.length() < best.length() { best = schedule }
@@ -62,41 +61,88 @@ pub fn describe_weekly(days: [DayNumber]) -> Schedule {
   best
 }
 
+// Gives the days one by one.
+pub fn list(days: [DayNumber]) -> Schedule { Schedule { rhythm: daily, others: days } }
+
 // Whether a weekly schedule should be replaced by a monthly one that prints this many more dates.
 pub fn Schedule.gives_way(self, more_dates: Int) -> Bool {
   more_dates < 0 or (more_dates == 0 and not @runs.is_empty() and @rhythm.step >= 28)
 }
 
-// Returns the monthly rhythm that makes a run and prints the fewest dates. It may pass over any
-// that would print more than the limit.
-fn best_monthly(days: [DayNumber], limit: Int) -> Rhythm? {
+// Returns the monthly schedule that gives the needed days with the fewest dates. Its runs may take
+// in the other days, and are preferred if they take in those that are wanted. It may pass over any
+// that would print more dates than the limit.
+pub fn best_monthly(
+  days: [DayNumber],
+  needed: Set<DayNumber>,
+  wanted: Set<DayNumber>,
+  limit: Int,
+) -> Schedule? {
   proved require is_ascending(days)
 
-  claim if result is some(rhythm) { rhythm.is_sayable() }
+  claim if result is some(schedule) { schedule.is_tidy() and schedule.covers(needed, days) }
 
   if days.size < 3 { return none }
   var choices = List<Choice>()
   for month_day in month_days {
-    // A run prints two dates, and each day that's outside its pattern is one more.
-    if misses_more_than(limit - 2, month_day, days) { continue }
+    // A run prints two dates, and each needed day that's outside its pattern is one more.
+    if misses_more_than(limit - 2, month_day, needed) { continue }
 
     candidates = days.filter(day => month_day.has(day))
     for step in 1..=max_months_in_a_step {
       rhythm = Rhythm { pattern: :monthly(month_day), step }
-      part = fit(candidates, rhythm)
+      part = fit(candidates, rhythm).trimmed_to(needed)
       if part.runs.is_empty() { continue }
-      printed = part.dates_printed() + days.size - candidates.size
-      choices.push(Choice { rhythm, printed, form: month_day.form() })
+      choices.push(Choice { rhythm, rank: part.rank(month_day, needed, wanted) })
     }
   }
 
-  choices.min_by(choice => (choice.printed, choice.form, choice.rhythm.step))?.rhythm
+  best = try choices.min_by(choice => choice.rank)
+  fit(days, best.rhythm).trimmed_to(needed)
 }
 
-data Choice { rhythm: Rhythm, printed: Int, form: Int }
+data Choice { rhythm: Rhythm, rank: Rank }
+
+// The lowest is the best.
+type Rank = (Int, Int, Int, Size)
+
+// Ranks a schedule of just the days that are in a monthly pattern, as if it listed the other needed
+// days too.
+fn Schedule.rank(
+  self,
+  month_day: MonthDay,
+  needed: Set<DayNumber>,
+  wanted: Set<DayNumber>,
+) -> Rank {
+  given = @days()
+  printed = @dates_printed() + needed.size - given.count(day => needed.has(day))
+  left_out = wanted.size - given.count(day => wanted.has(day))
+
+  // What's left out is printed elsewhere, but a run there could give any number with two dates.
+  (printed + min(left_out, 2), left_out, month_day.form(), @rhythm.step)
+}
+
+// Keeps the needed days, and the others that share a run with them. Naming any other would only
+// make the reader cross it out again.
+pub fn Schedule.trimmed_to(self, needed: Set<DayNumber>) -> Schedule {
+  proved require @is_tidy()
+
+  claim result.is_tidy()
+  claim every day: DayNumber {
+    if needed.has(day) {
+      result.has(day) == @has(day)
+    } else if result.has(day) {
+      result.has_in_a_run(day) and @has(day)
+    }
+  }
+
+  runs = @runs.filter(run => @rhythm.days_of(run).any(day => needed.has(day)))
+  prove every run in runs { @runs.has(run) }
+  Schedule { rhythm: @rhythm, runs, others: @others.filter(day => needed.has(day)) }
+}
 
 // It stops as soon as it knows, so that a long daily or weekly series costs next to nothing.
-fn misses_more_than(limit: Int, month_day: MonthDay, days: [DayNumber]) -> Bool {
+fn misses_more_than(limit: Int, month_day: MonthDay, days: Set<DayNumber>) -> Bool {
   var misses = 0
   for day in days {
     if not month_day.has(day) { misses += 1 }
@@ -143,6 +189,13 @@ pub fn Rhythm.days_of(self, run: Run) -> List<DayNumber> {
 
   days
 }
+
+// Returns the days of its runs, and then the others.
+pub fn Schedule.days(self) -> List<DayNumber> {
+  @runs.flat_map(run => @rhythm.days_of(run)) + @others
+}
+
+pub fn Schedule.is_monthly(self) -> Bool { @rhythm.pattern is :monthly(_) and not @runs.is_empty() }
 
 // Roughly how many things a reader has to take in.
 pub fn Schedule.length(self) -> Int {
@@ -294,6 +347,17 @@ pub spec fn Schedule.has(self, day: DayNumber) -> Bool { @others.has(day) or @ha
 
 pub spec fn Schedule.has_exactly(self, days: [DayNumber]) -> Bool {
   every day: DayNumber { @has(day) == days.has(day) }
+}
+
+// Whether it has all those of the days that are needed, and only has others of them in a run.
+pub spec fn Schedule.covers(self, needed: Set<DayNumber>, days: [DayNumber]) -> Bool {
+  every day: DayNumber {
+    if needed.has(day) {
+      @has(day) == days.has(day)
+    } else if @has(day) {
+      @has_in_a_run(day) and days.has(day)
+    }
+  }
 }
 
 pub spec fn Schedule.is_empty(self) -> Bool { @runs.size == 0 and @others.size == 0 }

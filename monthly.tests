@@ -1,0 +1,151 @@
+// Whole announcements of monthly series.
+
+import ./manyplaces { Occurrence, announce }
+import ./samples { calls, city, hour }
+
+const new_york = "America/New_York"
+const tokyo = "Asia/Tokyo"
+const honolulu = "Pacific/Honolulu"
+
+const first_tuesdays = "01-05 02-02 03-02 04-06 05-04 06-01 07-06 08-03 09-07 10-05 11-02 12-07"
+
+// Returns hour-long calls at a local time, on some months and days of 2027.
+fn calls_on(dates: Str, at: Str, zone_name: Str) -> List<Occurrence> {
+  cron = "{hour(at).minute} {hour(at).hour} * * *"
+  dates.words().map(date => calls(1, cron, zone_name, "2027-{date}")[0])
+}
+
+fn told(series: [Occurrence], zone_names: [Str]) -> Text {
+  announce(series, zone_names.map(name => city(name)))
+}
+
+test "the months that a clock change moves are exceptions, listed one by one" {
+  series = calls_on(first_tuesdays, "09:00", new_york)
+  expect told(series, [new_york, "Europe/London", "Australia/Sydney"]) == """
+    New York (EST/EDT, UTC-5/-4): monthly on the first Tuesday from 5 Jan to 7 Dec 2027 at 09:00–10:00
+    London (GMT/BST, UTC+0/+1): monthly on the first Tuesday from 5 Jan to 7 Dec 2027 at 14:00–15:00
+      Except Tue 2 Nov 2027: 13:00–14:00, starting 1 hour earlier than usual
+    Sydney (AEDT/AEST): monthly on the first Tuesday from 5 Jan to 7 Dec 2027 at 23:00–00:00 (ends the next day)
+      Except Tue 5 Jan, Tue 2 Feb, Tue 2 Mar and Tue 7 Dec 2027: moved to Wed 6 Jan, Wed 3 Feb, Wed 3 Mar and Wed 8 Dec 2027 at 01:00–02:00, starting 2 hours later than usual
+      Except Tue 5 Oct and Tue 2 Nov 2027: moved to Wed 6 Oct and Wed 3 Nov 2027 at 00:00–01:00, starting 1 hour later than usual
+    """
+}
+
+test "a place that's a day ahead is told the day after, unless the plain form fits" {
+  series = calls_on(first_tuesdays, "15:00", honolulu)
+  expect told(series, [tokyo])
+    == "Tokyo (JST): monthly on the Wednesday after the first Tuesday from 6 Jan to 8 Dec 2027 at 10:00–11:00"
+  expect told(series[..6], [tokyo])
+    == "Tokyo (JST): monthly on the first Wednesday from 6 Jan to 2 Jun 2027 at 10:00–11:00"
+}
+
+test "a place that's a day behind is told the day before, even in another month" {
+  dates = "01-06 02-03 03-03 04-07 05-05 06-02 07-07 08-04 09-01 10-06 11-03 12-01"
+  expect told(calls_on(dates, "10:00", tokyo), [honolulu])
+    == "Honolulu (HST, UTC-10): monthly on the Tuesday before the first Wednesday from 5 Jan to 30 Nov 2027 at 15:00–16:00"
+}
+
+test "a day of the month is given with its weekdays" {
+  expect told(calls(12, "0 16 15 * *", "Europe/London", "2027-01-01"), [new_york]) == """
+    New York (EST/EDT, UTC-5/-4): monthly on the 15th from Fri 15 Jan to Wed 15 Dec 2027 at 11:00–12:00
+      Except Mon 15 Mar 2027: 12:00–13:00, starting 1 hour later than usual
+    """
+  expect told(calls(12, "0 10 1 * *", tokyo, "2027-01-01"), [honolulu])
+    == "Honolulu (HST, UTC-10): monthly on the last day from Thu 31 Dec 2026 to Tue 30 Nov 2027 at 15:00–16:00"
+}
+
+test "a monthly run can skip a date and have another beside it" {
+  dates = "01-29 02-26 03-26 04-30 05-28 06-25 07-30 09-24 10-29 11-26 12-17"
+  expect told(calls_on(dates, "10:00", tokyo), [tokyo])
+    == "Tokyo (JST): monthly on the last Friday from 29 Jan to 26 Nov 2027 (but not 27 Aug 2027), plus Fri 17 Dec 2027 at 10:00–11:00"
+}
+
+test "a quarterly call is told in months, and one that's really every 4 weeks isn't" {
+  quarterly = calls_on("01-05 04-06 07-06 10-05", "10:00", tokyo)
+  expect told(quarterly, [tokyo])
+    == "Tokyo (JST): every 3 months on the first Tuesday from 5 Jan to 5 Oct 2027 at 10:00–11:00"
+
+  tuesdays = calls(49, "0 10 * * tue", tokyo, "2027-01-01")
+  expect told(List.filled_by(13, at => tuesdays[4 * at]), [tokyo])
+    == "Tokyo (JST): every 4 weeks on Tuesday from 5 Jan to 7 Dec 2027 at 10:00–11:00"
+}
+
+test "twice a month is told as that only if every other week isn't as short" {
+  dates = "01-07 01-21 02-04 02-18 03-04 03-18 04-01 04-15 05-06 05-20 06-03 06-17"
+  series = calls_on(dates, "10:00", tokyo)
+  expect told(series, [tokyo])
+    == "Tokyo (JST): monthly on the first and third Thursdays from 7 Jan to 17 Jun 2027 at 10:00–11:00"
+  expect told(series[..6], [tokyo])
+    == "Tokyo (JST): every other Thursday from 7 Jan to 18 Mar 2027 at 10:00–11:00"
+}
+
+test "a monthly series beside a weekly one has a run of its own" {
+  weekly = calls(26, "0 10 * * tue", tokyo, "2027-01-01")
+  monthly = calls_on("01-14 02-11 03-11 04-08 05-13 06-10", "17:00", tokyo)
+  expect told(weekly + monthly, [tokyo]) == """
+    Tokyo (JST): Tuesdays from 5 Jan to 29 Jun 2027 at 10:00–11:00
+      Also monthly on the second Thursday from 14 Jan to 10 Jun 2027: 17:00–18:00
+    """
+}
+
+test "three calls make a run even if clock changes give each another time" {
+  expect told(calls(3, "0 16 15 * *", new_york, "2027-02-01"), ["Australia/Sydney"]) == """
+    Sydney (AEDT/AEST): monthly on the 16th from Tue 16 Feb to Fri 16 Apr 2027 at 08:00–09:00
+      Except Tue 16 Mar 2027: 07:00–08:00, starting 1 hour earlier than usual
+      Except Fri 16 Apr 2027: 06:00–07:00, starting 2 hours earlier than usual
+    """
+}
+
+test "a plainer form isn't used if it would leave out a call that a clock change moved" {
+  series = calls_on("02-02 04-06 06-01 08-03 10-05 12-07", "20:00", new_york)
+  expect told(series[1..], [tokyo]) == """
+    Tokyo (JST): every other month on the Wednesday after the first Tuesday from 7 Apr to 8 Dec 2027 at 09:00–10:00
+      Except Wed 8 Dec 2027: 10:00–11:00, starting 1 hour later than usual
+    """
+}
+
+test "a series that's every 4 weeks stays so if its usual dates alone look monthly" {
+  expect told(calls_on("01-05 02-02 03-02 03-30", "09:00", new_york), [tokyo]) == """
+    Tokyo (JST): every 4 weeks on Tuesday from 5 Jan to 30 Mar 2027 at 23:00–00:00 (ends the next day)
+      Except Tue 30 Mar 2027: 22:00–23:00, starting 1 hour earlier than usual
+    """
+}
+
+test "a break in such a series doesn't turn the calls that a clock change moves into extras" {
+  series = calls_on("01-05 02-02 03-02 03-30 05-25 06-22", "09:00", new_york)
+  expect told(series, [tokyo]) == """
+    Tokyo (JST): every 4 weeks on Tuesday from 5 Jan to 22 Jun 2027 (but not 27 Apr 2027) at 23:00–00:00 (ends the next day)
+      Except Tue 30 Mar, Tue 25 May and Tue 22 Jun 2027: 22:00–23:00, starting 1 hour earlier than usual
+    """
+}
+
+test "a call that the organizer moves by many hours is an exception too" {
+  series = calls_on("03-02 04-06", "10:00", tokyo) + calls_on("05-04", "19:00", tokyo)
+  expect told(series, [tokyo]) == """
+    Tokyo (JST): monthly on the first Tuesday from 2 Mar to 4 May 2027 at 10:00–11:00
+      Except Tue 4 May 2027: 19:00–20:00, starting 9 hours later than usual
+    """
+}
+
+test "a morning series and an evening one aren't told as one that's twice a month" {
+  evenings = calls_on("01-19 02-16 03-16 04-20 05-18 06-15", "17:00", tokyo)
+  expect told(calls_on(first_tuesdays, "10:00", tokyo)[..6] + evenings, [tokyo]) == """
+    Tokyo (JST): monthly on the first Tuesday from 5 Jan to 1 Jun 2027 at 10:00–11:00
+      Also monthly on the third Tuesday from 19 Jan to 15 Jun 2027: 17:00–18:00
+    """
+}
+
+test "a stray session on the pattern's day doesn't cost the usual dates their run" {
+  series = calls(3, "0 10 15 * *", tokyo, "2027-01-01") + calls_on("06-15", "17:00", tokyo)
+  expect told(series, [tokyo]) == """
+    Tokyo (JST): monthly on the 15th from Fri 15 Jan to Mon 15 Mar 2027 at 10:00–11:00
+      Also Tue 15 Jun 2027: 17:00–18:00
+    """
+}
+
+test "two dates form no run, so the one that a clock change moves comes after Also" {
+  expect told(calls_on("03-02 04-06", "08:00", new_york), [tokyo]) == """
+    Tokyo (JST): Tue 2 Mar 2027 at 22:00–23:00
+      Also Tue 6 Apr 2027: 21:00–22:00
+    """
+}
