@@ -1,7 +1,7 @@
 # Notes
 
 ## Open questions about the spec
-- **Should a monthly run be cut short to print fewer dates?** We say no, since its runs are "as for weekly runs". Each goes on for as long as it can, and ends at a date of its pattern that's out of step. So the 15th of January, February, March and June is four listed dates, and not a run "plus" one. The alternative is to search for the best places to cut, in weekly runs too.
+- **Should a monthly run be cut short to print fewer dates?** We say no, since its runs are "as for weekly runs". Each goes on for as long as it can. So the 15th of January, February, March and June is four listed dates, and not a run "plus" one. The alternative is to search for the best places to cut, in weekly runs too.
 - **Whose dates are counted, if two headlines take in different ones?** A monthly headline is used if it prints fewer dates, and leaves no call within 6 hours of the usual time to `Also` that the other takes in. Otherwise each is also charged for the dates that it leaves to `Also` and the other takes in, or two usual dates and one that a clock change moves would never be one run. The alternative is to count the whole line, which that run doesn't shorten.
 - **Is a call on the first Tuesday at one time and the third at another one series, or two?** We say one if the times are within 6 hours, since a clock change could explain that, and otherwise two. The alternative is for the caller to name each occurrence's series.
 
@@ -39,6 +39,7 @@
   3. "the 1st" to "the 28th", or "the last day". Only in this form do a run's ends and skipped dates have their weekdays.
   4. The day after form 1 or 2, as in "the Wednesday after the first Tuesday".
   5. The day before form 1 or 2, as in "the Tuesday before the first Wednesday".
+- An extra date on a monthly pattern's day, in a month between its steps, comes after "plus" if that's shorter than ending the run there.
 - In forms 4 and 5, months are counted by the weekday that's named second, starting with the run's first date.
 - A headline or a row uses a monthly pattern, in its line's own dates, if that prints fewer dates than weekly runs or a list. If it prints as many, it only replaces "every 4 weeks" or a longer step.
 - Among monthly patterns that tie, the lowest form wins, then the shorter step, and then "last" before "fourth". But a headline first takes the one that leaves out the fewest calls within 6 hours of the usual time, as rule 9 needs.

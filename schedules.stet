@@ -24,8 +24,6 @@ const daily = Rhythm { pattern: :weekly([1, 2, 3, 4, 5, 6, 7]), step: 1 }
 // After a longer gap, it takes fewer dates to end the run and start another.
 const max_skipped_in_a_row = 2
 
-const max_months_in_a_step = 6
-
 // Day 0 was a Thursday.
 pub fn weekday(day: Int) -> Weekday {
   claim if DayNumber.of(day) is some(number) { result == Date.from_day_number(number).weekday() }
@@ -89,19 +87,36 @@ pub fn best_monthly(
     if misses_more_than(limit - 2, month_day, needed) { continue }
 
     candidates = days.filter(day => month_day.has(day))
-    for step in 1..=max_months_in_a_step {
+    if candidates.size < 3 { continue }
+    for (step, phase) in monthly_steps {
       rhythm = Rhythm { pattern: :monthly(month_day), step }
-      part = fit(candidates, rhythm).trimmed_to(needed)
+      part = fit(candidates, rhythm, phase).trimmed_to(needed)
       if part.runs.is_empty() { continue }
-      choices.push(Choice { rhythm, rank: part.rank(month_day, needed, wanted) })
+      choices.push(Choice { rhythm, phase, rank: part.rank(month_day, needed, wanted) })
     }
   }
 
   best = try choices.min_by(choice => choice.rank)
-  fit(days, best.rhythm).trimmed_to(needed)
+  fit(days, best.rhythm, best.phase).trimmed_to(needed)
 }
 
-data Choice { rhythm: Rhythm, rank: Rank }
+data Choice { rhythm: Rhythm, phase: Int?, rank: Rank }
+
+type MonthlyStep = Int where 1 <= it <= 6
+
+// Each step is tried on all of a pattern's days, so that a series can slip a month, and then on
+// each set of months that are in step, so that an extra date in between doesn't end a run.
+const monthly_steps: List<(MonthlyStep, Int?)> = list_monthly_steps()
+
+fn list_monthly_steps() -> List<(MonthlyStep, Int?)> {
+  var steps: List<(MonthlyStep, Int?)> = [(1, none)]
+  for step in 2..=6 {
+    steps.push((step, none))
+    for phase in 0..step { steps.push((step, phase)) }
+  }
+
+  steps
+}
 
 // The lowest is the best.
 type Rank = (Int, Int, Int, Size)
@@ -233,14 +248,16 @@ fn commonest_first<T: Key + Copy + Owned>(items: [T]) -> List<T> {
   counts.entry_list().sorted_by(entry => -entry.value).map(entry => entry.key)
 }
 
-fn fit(days: [DayNumber], rhythm: Rhythm) -> Schedule {
+// With a phase, runs only take the days whose position leaves that remainder when divided by the
+// step.
+fn fit(days: [DayNumber], rhythm: Rhythm, phase: Int? = none) -> Schedule {
   proved require is_ascending(days) and rhythm.is_sayable()
 
   claim result.has_exactly(days) and result.is_tidy()
 
   var schedule = Schedule { rhythm }
-  schedule.others = days.filter(day => not rhythm.pattern.has(day))
-  candidates = days.filter(day => rhythm.pattern.has(day))
+  schedule.others = days.filter(day => not rhythm.admits(day, phase))
+  candidates = days.filter(day => rhythm.admits(day, phase))
 
   var from = 0
   while from < candidates.size {
@@ -275,6 +292,10 @@ fn fit(days: [DayNumber], rhythm: Rhythm) -> Schedule {
 
   schedule.others.sort()
   schedule
+}
+
+fn Rhythm.admits(self, day: DayNumber, phase: Int?) -> Bool {
+  @pattern.has(day) and (phase is none or phase == @pattern.position(day) % @step)
 }
 
 // Returns the longest run that these days begin with, and how many of them it has.

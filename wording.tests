@@ -199,6 +199,18 @@ test "a tie goes to the lower form, then the shorter step, and then the last wee
     == "every 3 months on the last Friday from 26 Feb to 27 Aug 2027"
 }
 
+test "an extra date on the pattern's day, in a month between its steps, doesn't end a run" {
+  expect worded_in_2027("01-05 03-02 05-04 06-01 07-06")
+    == "every other month on the first Tuesday from 5 Jan to 6 Jul 2027, plus Tue 1 Jun 2027"
+  expect worded_in_2027("01-15 04-15 05-15 07-15 10-15")
+    == "every 3 months on the 15th from Fri 15 Jan to Fri 15 Oct 2027, plus Sat 15 May 2027"
+}
+
+test "a series in every other month that slips a month is two runs" {
+  expect worded_in_2027("01-15 03-15 05-15 08-15 10-15 12-15")
+    == "every other month on the 15th from Fri 15 Jan to Sat 15 May 2027 and from Sun 15 Aug to Wed 15 Dec 2027"
+}
+
 test "months go up to six at a step" {
   expect worded(Wording {}, ["2027-01-15", "2027-07-15", "2028-01-15"])
     == "every 6 months on the 15th from Fri 15 Jan 2027 to Sat 15 Jan 2028"
