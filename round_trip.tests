@@ -2,11 +2,12 @@
 // find their own zone in the place's label.
 
 import random { Rng }
+import time { Date }
 import tzdata
 import zone { Offset, OffsetSeconds, Zone }
 import ./manyplaces { Occurrence, Place, Wording, ZoneStyle, announce }
 import ./reader
-import ./samples { calls, city, doubtful_abbreviations, utc }
+import ./samples { calls, city, day, doubtful_abbreviations, utc }
 
 fn expect_read_back(occurrences: [Occurrence], zones: [Zone], wording: Wording) {
   places =
@@ -157,4 +158,154 @@ test "the first and last years read back at the largest offsets" (wording: Wordi
   series = ["0002-01-01 00:00", "9997-12-31 23:59"].map(text => Occurrence { start: utc(text) })
   zones = [-611_999, 611_999].map(seconds => Zone.from_changes(Offset { seconds, name: "" }, []))
   expect_read_back(series, zones, wording)
+}
+
+const weekdays = ["Monday", "Tuesday", "Wednesday", "Thursday", "Friday", "Saturday", "Sunday"]
+
+// Returns the words of each of the five monthly forms, in the order that settles a tie.
+fn monthly_forms() -> List<List<Text>> {
+  var forms = List.filled(5, List<Text>())
+  for weeks in [
+    "last", "first", "second", "third", "fourth", "first and third", "second and fourth",
+  ] {
+    (form, plural) = if weeks.contains(" and ") { (1, "s") } else { (0, "") }
+    for at, weekday in weekdays {
+      base = "{weeks} {weekday}{plural}"
+      forms[form].push(base)
+      forms[3].push("{weekdays[(at + 1) % 7]}{plural} after the {base}")
+      forms[4].push("{weekdays[(at + 6) % 7]}{plural} before the {base}")
+    }
+  }
+
+  for number in 1..=28 {
+    suffix = ["st", "nd", "rd"].get(number % 20 - 1) else "th"
+    forms[2].push("{number}{suffix}")
+  }
+
+  forms[2].push("last day")
+  forms
+}
+
+const how_often = [
+  "monthly", "every other month", "every 3 months", "every 4 months", "every 5 months",
+  "every 6 months",
+]
+
+// Returns dates in a row of a monthly pattern, from some month around the year 2100, which isn't a
+// leap year.
+fn unbroken_dates(edit rng: Rng, days: Str, step: Int, count: Size) -> List<Date> {
+  start = day("2085-01-01").year_month()
+  from = rng.below(300)
+  pages =
+    List.filled_by(count + 1, at => start.plus_months(from + at * step) else panic("in range"))
+  dates = pages.flat_map(page => reader.dates_on_page(days, page))
+  dates[rng.below(2)..].first_items(count)
+}
+
+// Its clocks change by up to two hours on some of these dates.
+fn restless_zone(edit rng: Rng, dates: [Date]) -> Zone {
+  var changes = List<(Moment, Offset)>()
+  for date in dates {
+    seconds = pick(edit rng, [0, 3600, -3600, 1800, 7200])
+    if rng.below(2) == 0 {
+      changes.push((date.start_of_day() - 24h, odd_offset(edit rng, seconds)))
+    }
+  }
+
+  Zone.from_changes(odd_offset(edit rng, 0), changes)
+}
+
+fn calls_at(since_midnight: Duration, dates: [Date]) -> List<Occurrence> {
+  dates.map(date => {
+    start = date.start_of_day() + since_midnight
+    Occurrence { start, end: start + 1h }
+  })
+}
+
+test "an unbroken monthly series is one run, however the clocks change" (seed: u64) {
+  set_time_limit(120s)
+  var rng = random.new(seed)
+  for form in monthly_forms() {
+    for _ in 0..5 {
+      days = form[rng.below(form.size)]
+      dates = unbroken_dates(edit rng, days, 1 + rng.below(6), pick(edit rng, [3, 3, 4, 5, 7, 12]))
+
+      // There's no form for two days after a first Tuesday, or for the day after a 28th.
+      can_cross_midnight = not days.contains(" the ") and days != "28th"
+      series = calls_at(
+        30m * if can_cross_midnight { pick(edit rng, [0, 1, 24, 45, 47]) } else { 24 },
+        dates,
+      )
+      zone = restless_zone(edit rng, dates)
+      expect_read_back(series, [zone], Wording {})
+
+      rows = announce(series, [Place { name: "Here", zone }]).lines()
+      expect rows[0].count(" from ") == 1
+      expect not rows[0].contains("but not") and not rows[0].contains("plus")
+      expect rows[1..].all(row => row.starts_with("  Except "))
+      if reader.is_monthly(rows[0]) { expect rows[1..].all(row => not row.contains(" from ")) }
+    }
+  }
+}
+
+// Tries every phrase in turn on the reader's calendar.
+fn first_phrase_for(dates: [Date]) -> Text {
+  (first, last) = (dates[0], dates[dates.size - 1])
+  nearby = [-1, 0, 1].filter_map(months => first.year_month().plus_months(months))
+  for form in monthly_forms() {
+    fitting = form.filter(days => nearby.any(page => reader.dates_on_page(days, page).has(first)))
+    for often in how_often {
+      for days in fitting {
+        phrase = "{often} on the {days}"
+        if reader.monthly_beats(phrase, first, last) == dates { return phrase }
+      }
+    }
+  }
+
+  panic("the dates are monthly")
+}
+
+test "every monthly pattern is found, and told in the first form that fits" {
+  set_time_limit(120s)
+  var rng = random.new(2027)
+  for days in monthly_forms().flat_map(form => form) {
+    for step in 1..=6 {
+      dates = unbroken_dates(edit rng, days, step, pick(edit rng, [3, 4, 12]))
+      text = announce(calls_at(12h, dates), [city("UTC")])
+      gaps = List.filled_by(dates.size - 1, at => time.days_between(dates[at], dates[at + 1]))
+      if gaps.all(gap => gap == 14) {
+        expect text.starts_with("UTC (UTC): every other ") and not reader.is_monthly(text)
+      } else {
+        expect text.starts_with("UTC (UTC): {first_phrase_for(dates)} from ")
+      }
+    }
+  }
+}
+
+test "odd monthly series read back exactly" (seed: u64, wording: Wording) {
+  set_time_limit(120s)
+  var rng = random.new(seed)
+  for form in monthly_forms() {
+    var series = List<Occurrence>()
+    dates = unbroken_dates(
+      edit rng,
+      form[rng.below(form.size)],
+      pick(edit rng, [1, 1, 2, 3, 6]),
+      3 + rng.below(24),
+    )
+    rarity = pick(edit rng, [6, 12, 24])
+    for call in calls_at(30m * pick(edit rng, [0, 24, 47]), dates) {
+      moved = Occurrence { start: call.start + 1h * pick(edit rng, [1, -5, 9, 24, 168, 672]) }
+      match rng.below(rarity) {
+        0 => if series.is_empty() { series.push(call) }
+        1 => series.push(moved)
+        2 => series.extend([call, moved])
+        else => series.push(call)
+      }
+    }
+
+    far_away =
+      ["Pacific/Kiritimati", "Pacific/Pago_Pago", "Australia/Sydney"].map(name => city(name).zone)
+    expect_read_back(series, [restless_zone(edit rng, dates), far_away[rng.below(3)]], wording)
+  }
 }
