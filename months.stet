@@ -59,12 +59,26 @@ pub fn MonthDay.has(self, day: DayNumber) -> Bool {
 // Returns the month that one of its days belongs to, as a count from the year 0. That of the
 // Tuesday before a first Wednesday is the Wednesday's.
 pub fn MonthDay.month_of(self, day: DayNumber) -> Int {
+  date = @base(day)
+  12 * date.year + date.month - 1
+}
+
+// Returns how many of its days there are in a month.
+pub fn MonthDay.per_month(self) -> Int {
+  if self is :by_weekday(_, weeks, _) and weeks.is_pair() { 2 } else { 1 }
+}
+
+// Returns how many of its days come before this one in its month.
+pub fn MonthDay.earlier_in_month(self, day: DayNumber) -> Int {
+  if @per_month() == 2 and @base(day).day > 14 { 1 } else { 0 }
+}
+
+// Returns the date of the weekday that's named second, or else the day's own.
+fn MonthDay.base(self, day: DayNumber) -> Date {
   days_later = if self is :by_weekday(side, _, _) { side.days_later } else { 0 }
 
   // If the calendar ends before the weekday that's named, the day isn't one of its days.
-  base = DayNumber.of(day - days_later) else day
-  date = Date.from_day_number(base)
-  12 * date.year + date.month - 1
+  Date.from_day_number(DayNumber.of(day - days_later) else day)
 }
 
 fn Weeks.has(self, date: Date) -> Bool {

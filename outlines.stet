@@ -226,8 +226,10 @@ fn choose_headline(line: Line, usual_days: Set<DayNumber>) -> Schedule {
   }
 
   weekdays = Set.of(usual_days.map(day => weekday(day)))
-  wide = headline_with(replaceable, usual_days)
-  narrow = headline_with(replaceable.filter(day => weekdays.has(weekday(day))), usual_days)
+  days = merge(replaceable, usual_days)
+  wide = schedules.describe_weekly(days).trimmed_to(usual_days)
+  narrow =
+    schedules.describe_weekly(days.filter(day => weekdays.has(weekday(day)))).trimmed_to(usual_days)
   weekly = if narrow.length() < wide.length() { narrow } else { wide }
 
   // Of two monthly patterns, the better may be the one with the calls that clock changes moved.
@@ -236,10 +238,11 @@ fn choose_headline(line: Line, usual_days: Set<DayNumber>) -> Schedule {
     .flat_map(timing => replaceable_by(timing, line.usual.slot))
   wanted = Set.of(near.filter(day => not usual_days.has(day)))
 
+  if monthly_headline(days, usual_days, wanted, weekly) is some(monthly) { return monthly }
+
   // A stray session can stretch a run until it's no use, so the usual days are also tried alone.
-  monthly_headline(merge(replaceable, usual_days), usual_days, wanted, weekly)
-    else monthly_headline(merge([], usual_days), usual_days, wanted, weekly)
-    else weekly
+  if days.size == usual_days.size { return weekly }
+  monthly_headline(merge([], usual_days), usual_days, wanted, weekly) else weekly
 }
 
 // Returns a monthly headline from among these days, if there's one that should replace the weekly.
@@ -277,21 +280,6 @@ fn replaceable_by(timing: Timing, usual: Slot) -> List<DayNumber> {
 
   shift = shift_between(usual, timing.slot)
   days_of(timing).map(day => day - shift.days_later)
-}
-
-// Returns a weekly schedule of all the usual days, and of the replaceable ones that share a run
-// with them.
-fn headline_with(replaceable: [DayNumber], usual_days: Set<DayNumber>) -> Schedule {
-  claim result.is_tidy()
-  claim every day: DayNumber {
-    if usual_days.has(day) {
-      result.has(day)
-    } else if result.has(day) {
-      result.has_in_a_run(day) and replaceable.has(day)
-    }
-  }
-
-  schedules.describe_weekly(merge(replaceable, usual_days)).trimmed_to(usual_days)
 }
 
 fn merge(replaceable: [DayNumber], usual_days: Set<DayNumber>) -> List<DayNumber> {

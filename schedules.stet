@@ -1,7 +1,8 @@
 // Finds a short way to describe a set of dates exactly, such as "Tuesdays from 2 Mar to 20 Apr".
 
 import time { Date, DayNumber }
-import ./months { MonthDay, month_days }
+import ./choices
+import ./months { MonthDay }
 
 // From 1 for Monday to 7 for Sunday.
 pub type Weekday = Int where 1 <= it <= 7
@@ -22,7 +23,7 @@ pub data Schedule { rhythm: Rhythm, runs: List<Run> = [], others: List<DayNumber
 const daily = Rhythm { pattern: :weekly([1, 2, 3, 4, 5, 6, 7]), step: 1 }
 
 // After a longer gap, it takes fewer dates to end the run and start another.
-const max_skipped_in_a_row = 2
+pub const max_skipped_in_a_row = 2
 
 // Day 0 was a Thursday.
 pub fn weekday(day: Int) -> Weekday {
@@ -80,61 +81,9 @@ pub fn best_monthly(
 
   claim if result is some(schedule) { schedule.is_tidy() and schedule.covers(needed, days) }
 
-  if days.size < 3 { return none }
-  var choices = List<Choice>()
-  for month_day in month_days {
-    // A run prints two dates, and each needed day that's outside its pattern is one more.
-    if misses_more_than(limit - 2, month_day, needed) { continue }
-
-    candidates = days.filter(day => month_day.has(day))
-    if candidates.size < 3 { continue }
-    for (step, phase) in monthly_steps {
-      rhythm = Rhythm { pattern: :monthly(month_day), step }
-      part = fit(candidates, rhythm, phase).trimmed_to(needed)
-      if part.runs.is_empty() { continue }
-      choices.push(Choice { rhythm, phase, rank: part.rank(month_day, needed, wanted) })
-    }
-  }
-
-  best = try choices.min_by(choice => choice.rank)
-  fit(days, best.rhythm, best.phase).trimmed_to(needed)
-}
-
-data Choice { rhythm: Rhythm, phase: Int?, rank: Rank }
-
-type MonthlyStep = Int where 1 <= it <= 6
-
-// Each step is tried on all of a pattern's days, so that a series can slip a month, and then on
-// each set of months that are in step, so that an extra date in between doesn't end a run.
-const monthly_steps: List<(MonthlyStep, Int?)> = list_monthly_steps()
-
-fn list_monthly_steps() -> List<(MonthlyStep, Int?)> {
-  var steps: List<(MonthlyStep, Int?)> = [(1, none)]
-  for step in 2..=6 {
-    steps.push((step, none))
-    for phase in 0..step { steps.push((step, phase)) }
-  }
-
-  steps
-}
-
-// The lowest is the best.
-type Rank = (Int, Int, Int, Size)
-
-// Ranks a schedule of just the days that are in a monthly pattern, as if it listed the other needed
-// days too.
-fn Schedule.rank(
-  self,
-  month_day: MonthDay,
-  needed: Set<DayNumber>,
-  wanted: Set<DayNumber>,
-) -> Rank {
-  given = @days()
-  printed = @dates_printed() + needed.size - given.count(day => needed.has(day))
-  left_out = wanted.size - given.count(day => wanted.has(day))
-
-  // What's left out is printed elsewhere, but a run there could give any number with two dates.
-  (printed + min(left_out, 2), left_out, month_day.form(), @rhythm.step)
+  choice = try choices.best(days, needed, wanted, limit)
+  rhythm = Rhythm { pattern: :monthly(choice.month_day), step: choice.step }
+  fit(days, rhythm, choice.phase).trimmed_to(needed)
 }
 
 // Keeps the needed days, and the others that share a run with them. Naming any other would only
@@ -154,17 +103,6 @@ pub fn Schedule.trimmed_to(self, needed: Set<DayNumber>) -> Schedule {
   runs = @runs.filter(run => @rhythm.days_of(run).any(day => needed.has(day)))
   prove every run in runs { @runs.has(run) }
   Schedule { rhythm: @rhythm, runs, others: @others.filter(day => needed.has(day)) }
-}
-
-// It stops as soon as it knows, so that a long daily or weekly series costs next to nothing.
-fn misses_more_than(limit: Int, month_day: MonthDay, days: Set<DayNumber>) -> Bool {
-  var misses = 0
-  for day in days {
-    if not month_day.has(day) { misses += 1 }
-    if misses > limit { return true }
-  }
-
-  false
 }
 
 fn Pattern.has(self, day: DayNumber) -> Bool {
@@ -250,7 +188,7 @@ fn commonest_first<T: Key + Copy + Owned>(items: [T]) -> List<T> {
 
 // With a phase, runs only take the days whose position leaves that remainder when divided by the
 // step.
-fn fit(days: [DayNumber], rhythm: Rhythm, phase: Int? = none) -> Schedule {
+pub fn fit(days: [DayNumber], rhythm: Rhythm, phase: Int? = none) -> Schedule {
   proved require is_ascending(days) and rhythm.is_sayable()
 
   claim result.has_exactly(days) and result.is_tidy()
@@ -281,7 +219,7 @@ fn fit(days: [DayNumber], rhythm: Rhythm, phase: Int? = none) -> Schedule {
     invariant every day in schedule.others { not schedule.has_in_a_run(day) }
 
     (run, count) = longest_run(candidates[from..], rhythm)
-    if 2 + run.skipped.size < count {
+    if is_worth_a_run(count, run.skipped.size) {
       schedule.runs.push(run)
     } else {
       schedule.others.extend(candidates[from..from + count])
@@ -293,6 +231,9 @@ fn fit(days: [DayNumber], rhythm: Rhythm, phase: Int? = none) -> Schedule {
   schedule.others.sort()
   schedule
 }
+
+// Whether a run of this many days prints fewer dates than a list of them.
+pub fn is_worth_a_run(count: Int, skipped: Int) -> Bool { 2 + skipped < count }
 
 fn Rhythm.admits(self, day: DayNumber, phase: Int?) -> Bool {
   @pattern.has(day) and (phase is none or phase == @pattern.position(day) % @step)

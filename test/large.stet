@@ -1,6 +1,7 @@
 // Announces far more than any invitation would hold, to catch work that grows too fast.
 
 import manyplaces { Occurrence, Place, announce, summarize }
+import random
 import time { Date }
 import tzdata
 
@@ -28,6 +29,25 @@ fn main() {
   })
 
   announce_all("ten years of daily calls in every zone", daily, places)
+
+  thirty_years = List.filled_by(10_958, count => Occurrence { start: origin + 24h * count + 1h })
+  announce_all("thirty years of daily calls in every zone", thirty_years, places)
+
+  monthly = List.filled_by(90_000, count => {
+    date = Date { year: 2027 + count / 12, month: count % 12 + 1, day: 15 }
+    Occurrence { start: date.start_of_day() + 14h }
+  })
+
+  announce_all("7,500 years of monthly calls", monthly, places[..5])
+
+  // These have one time and no rhythm, so no monthly pattern can be ruled out early.
+  var rng = random.new(1), irregular = List<Occurrence>(), next = origin
+  for _ in 0..100_000 {
+    next += 24h * (1 + rng.below(9))
+    irregular.push(Occurrence { start: next })
+  }
+
+  announce_all("100,000 calls on irregular days", irregular, places[..5])
 
   // Hardly any two have the same times, so nearly all of them are exceptions.
   scattered = List.filled_by(100_000, count => {

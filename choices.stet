@@ -1,0 +1,117 @@
+// Chooses the monthly pattern for some days. There are thousands to try, so it works out what each
+// would print by counting months, and leaves the runs to schedules.stet. A slip here could make an
+// announcement longer, but not wrong.
+
+import time { DayNumber }
+import ./months { MonthDay, month_days }
+import ./schedules { is_worth_a_run, max_skipped_in_a_row }
+
+pub type MonthlyStep = Int where 1 <= it <= 6
+
+// With a phase, runs only meet in the months that leave that remainder when divided by the step.
+pub data Choice { month_day: MonthDay, step: MonthlyStep, phase: Int? }
+
+// One of the days that a pattern has. `nth` counts the pattern's earlier days in its month.
+data Beat { month: Int, nth: Int, is_needed: Bool, is_wanted: Bool }
+
+// What some runs print, and how many of the needed and the wanted days they have.
+data Tally { printed: Int = 0, needed: Int = 0, wanted: Int = 0 }
+
+// Returns the choice that gives the needed days with a run and the fewest dates, if that's within
+// the limit. Runs may take in the other days, and it's better if they take in the wanted ones.
+pub fn best(
+  days: [DayNumber],
+  needed: Set<DayNumber>,
+  wanted: Set<DayNumber>,
+  limit: Int,
+) -> Choice? {
+  if days.size < 3 { return none }
+
+  // A run prints two dates and has a needed day. Each that's outside its pattern is one more date.
+  most_misses = min(limit - 2, needed.size - 1)
+  var ranked = List<((Int, Int, Int, Int), Choice)>()
+  for month_day in month_days {
+    if misses_more_than(most_misses, month_day, needed) { continue }
+
+    beats = beats_of(month_day, days, needed, wanted)
+    for choice in choices_for(month_day) {
+      runs = choice.tally(beats)
+      printed = runs.printed + needed.size - runs.needed
+      if runs.needed == 0 or printed > limit { continue }
+
+      // What's left out is printed elsewhere, but a run there could give any number with two dates.
+      left_out = wanted.size - runs.wanted
+      ranked.push(((printed + min(left_out, 2), left_out, month_day.form(), choice.step), choice))
+    }
+  }
+
+  ranked.min_by(((rank, _)) => rank)?.1
+}
+
+// It stops as soon as it knows, so that a long daily or weekly series costs next to nothing.
+fn misses_more_than(limit: Int, month_day: MonthDay, days: Set<DayNumber>) -> Bool {
+  var misses = 0
+  for day in days {
+    if not month_day.has(day) { misses += 1 }
+    if misses > limit { return true }
+  }
+
+  false
+}
+
+// Each step is tried on all the months, so that a series can slip by one, and then in each phase,
+// so that an extra date between its steps doesn't end a run.
+fn choices_for(month_day: MonthDay) -> List<Choice> {
+  var all: List<Choice> = [Choice { month_day, step: 1, phase: none }]
+  for step in 2..=6 {
+    all.push(Choice { month_day, step, phase: none })
+    for phase in 0..step { all.push(Choice { month_day, step, phase }) }
+  }
+
+  all
+}
+
+fn beats_of(
+  month_day: MonthDay,
+  days: [DayNumber],
+  needed: Set<DayNumber>,
+  wanted: Set<DayNumber>,
+) -> List<Beat> {
+  days.filter(day => month_day.has(day)).map(day => Beat {
+    month: month_day.month_of(day),
+    nth: month_day.earlier_in_month(day),
+    is_needed: needed.has(day),
+    is_wanted: wanted.has(day),
+  })
+}
+
+// Counts the runs that `schedules.fit` would make, apart from those that have no needed day.
+fn Choice.tally(self, all_beats: [Beat]) -> Tally {
+  beats = all_beats.filter(beat => @phase is none or @phase == beat.month % @step)
+  var total = Tally {}, from = 0, skipped = 0
+  for at, beat in beats {
+    if beats.get(at + 1) is some(next) and @skips_between(beat, next) is some(skips) {
+      skipped += skips
+      continue
+    }
+
+    run = beats[from..at + 1]
+    if is_worth_a_run(run.size, skipped) and run.any(each => each.is_needed) {
+      total.printed += 2 + skipped
+      total.needed += run.count(each => each.is_needed)
+      total.wanted += run.count(each => each.is_wanted)
+    }
+
+    from = at + 1
+    skipped = 0
+  }
+
+  total
+}
+
+// Returns none if no run can go from one to the other.
+fn Choice.skips_between(self, from: Beat, to: Beat) -> Int? {
+  months_apart = to.month - from.month
+  skips = months_apart / @step * @month_day.per_month() + to.nth - from.nth - 1
+  if months_apart % @step == 0 and skips <= max_skipped_in_a_row { skips } else { none }
+}

@@ -1,0 +1,22 @@
+import random
+import ./schedules { Rhythm }
+
+test "a tally is true of the runs that are then made" (seed: u64, month_day: MonthDay) {
+  var rng = random.new(seed)
+  rarity = 2 + rng.below(4)
+  five_years: List<DayNumber> = List.filled_by(1826, at => 20_819 + at)
+  days = five_years.filter(day => month_day.has(day) and rng.below(rarity) > 0)
+  needed = Set.of(days.filter(_ => rng.below(2) == 0))
+  wanted = Set.of(days.filter(day => not needed.has(day) and rng.below(2) == 0))
+
+  for choice in choices_for(month_day) {
+    rhythm = Rhythm { pattern: :monthly(month_day), step: choice.step }
+    var made = schedules.fit(days, rhythm, choice.phase).trimmed_to(needed)
+    made.others.clear()
+    expect choice.tally(beats_of(month_day, days, needed, wanted)) == Tally {
+      printed: made.dates_printed(),
+      needed: made.days().count(day => needed.has(day)),
+      wanted: made.days().count(day => wanted.has(day)),
+    }
+  }
+}
