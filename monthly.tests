@@ -143,6 +143,14 @@ test "a stray session on the pattern's day doesn't cost the usual dates their ru
     """
 }
 
+test "a run isn't made of one usual date and two sessions that happen to line up with it" {
+  usual = calls_on("03-02 03-11 03-17 03-29", "10:00", tokyo)
+  expect told(usual + calls_on("04-06 05-04", "12:00", tokyo), [tokyo]) == """
+    Tokyo (JST): Tue 2 Mar, Thu 11 Mar, Wed 17 Mar and Mon 29 Mar 2027 at 10:00–11:00
+      Also Tue 6 Apr and Tue 4 May 2027: 12:00–13:00
+    """
+}
+
 test "two dates form no run, so the one that a clock change moves comes after Also" {
   expect told(calls_on("03-02 04-06", "08:00", new_york), [tokyo]) == """
     Tokyo (JST): Tue 2 Mar 2027 at 22:00–23:00

@@ -263,8 +263,11 @@ fn monthly_headline(
   dropped = days_only_in(weekly, monthly)
   if more_dates < 0 and not dropped.any(day => wanted.has(day)) { return monthly }
 
+  // A run that lacks most of the usual days only takes in other sessions by chance.
+  is_the_series = 2 * monthly.others.size <= usual_days.size
+  gained = if is_the_series { days_only_in(monthly, weekly) } else { List<DayNumber>() }
+
   // A day that only one of them takes in comes after "Also" under the other, and counts against it.
-  gained = days_only_in(monthly, weekly)
   more_in_rows =
     schedules.describe(dropped).dates_printed() - schedules.describe(gained).dates_printed()
   if weekly.gives_way(more_dates + more_in_rows) { monthly } else { none }
