@@ -47,6 +47,8 @@ pub fn MonthDay.form(self) -> Int {
 pub fn Weeks.is_pair(self) -> Bool { self is :first_and_third | :second_and_fourth }
 
 pub fn MonthDay.has(self, day: DayNumber) -> Bool {
+  claim result == @means(day)
+
   match self {
     :by_weekday(side, weeks, named) => DayNumber.of(day - side.days_later) is some(base)
       and weekday(base) == named
@@ -59,6 +61,8 @@ pub fn MonthDay.has(self, day: DayNumber) -> Bool {
 // Returns the month that one of its days belongs to, as a count from the year 0. That of the
 // Tuesday before a first Wednesday is the Wednesday's.
 pub fn MonthDay.month_of(self, day: DayNumber) -> Int {
+  claim result == @page(day)
+
   date = @base(day)
   12 * date.year + date.month - 1
 }
@@ -95,3 +99,67 @@ fn Weeks.has(self, date: Date) -> Bool {
 }
 
 fn days_left(date: Date) -> Int { time.days_in_month(date.year, date.month) - date.day }
+
+// The claims are written in terms of these definitions, which are never compiled.
+
+// Whether someone with a calendar would take its words to mean this day.
+pub spec fn MonthDay.means(self, day: DayNumber) -> Bool {
+  date = @named_date(day) else return false
+  match self {
+    :by_weekday(_, weeks, named) => date.weekday() == named and weeks.means(date)
+    :numbered(number) => date.day == number
+    :last_day => not has_day(date, date.day + 1)
+  }
+}
+
+// The page of the calendar on which they'd find it, counting from January of the year 0.
+pub spec fn MonthDay.page(self, day: DayNumber) -> Int {
+  date = @named_date(day) else Date.from_day_number(day)
+  12 * date.year + (date.month - 1)
+}
+
+// The date that they'd look for first: for a Wednesday after a Tuesday, the Tuesday.
+spec fn MonthDay.named_date(self, day: DayNumber) -> Date? {
+  number = match self {
+    :by_weekday(:after, _, _) => day - 1
+    :by_weekday(:before, _, _) => day + 1
+    else => day
+  }
+
+  Date.from_day_number(try DayNumber.of(number))
+}
+
+spec fn Weeks.means(self, date: Date) -> Bool {
+  match self {
+    :last => not has_day(date, date.day + 7)
+    :first => is_nth(date, 1)
+    :second => is_nth(date, 2)
+    :third => is_nth(date, 3)
+    :fourth => is_nth(date, 4)
+    :first_and_third => is_nth(date, 1) or is_nth(date, 3)
+    :second_and_fourth => is_nth(date, 2) or is_nth(date, 4)
+  }
+}
+
+// Whether going back a week at a time leaves the month on the nth try.
+spec fn is_nth(date: Date, n: Int) -> Bool {
+  require 1 <= n <= 4
+
+  has_day(date, date.day - 7 * (n - 1)) and not has_day(date, date.day - 7 * n)
+}
+
+// Whether the date's month has a day with this number.
+spec fn has_day(date: Date, number: Int) -> Bool {
+  require -31 <= number <= 38
+
+  Date.of(date.year, date.month, number) is not none
+}
+
+// A second Wednesday is never called the first, and nor is one with another to come called the
+// last.
+pub proof fn first_and_last_are_so(date: Date, other: Date, named: Weekday) {
+  require other.year_month() == date.year_month() and other.weekday() == named
+
+  claim if MonthDay.by_weekday(:on, :first, named).has(date.day_number()) { date.day <= other.day }
+  claim if MonthDay.by_weekday(:on, :last, named).has(date.day_number()) { other.day <= date.day }
+}

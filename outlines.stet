@@ -33,6 +33,11 @@ pub fn outline(line: Line) -> Outline {
   claim result.tells_exactly(line) and result.is_tidy()
   claim result.moves_least(line)
 
+  // Under a monthly headline, the dates after "Except" and "moved to" are listed one by one.
+  claim if result.headline.is_monthly() {
+    every each in result.departures { each.lists_what_it_replaces() }
+  }
+
   usual_days = Set.of(days_of(line.usual))
   headline = choose_headline(line, usual_days)
 
@@ -45,6 +50,10 @@ pub fn outline(line: Line) -> Outline {
     }
 
     invariant every each in replacements { each.moves_least(line) }
+    invariant if headline.is_monthly() {
+      every each in replacements { each.lists_what_it_replaces() }
+    }
+
     invariant splits(line, done, replacements, additions)
 
     shift = shift_between(line.usual.slot, timing.slot)
@@ -176,6 +185,7 @@ fn replacement(slot: Slot, days: [DayNumber], shift: Shift, one_by_one: Bool) ->
     and replaced.shift == shift
     and replaced.dates.is_tidy()
     and moves_to(replaced.dates, shift.days_later, result.dates)
+  claim if one_by_one { result.lists_what_it_replaces() }
 
   dates = row_dates(days, one_by_one)
   crossed_out = if shift.days_later == 0 {
@@ -353,6 +363,10 @@ pub spec fn crosses_out(departures: [Departure], day: DayNumber) -> Bool {
 
 pub spec fn Departure.crosses_out(self, day: DayNumber) -> Bool {
   @replaced is some(replaced) and replaced.dates.has(day)
+}
+
+spec fn Departure.lists_what_it_replaces(self) -> Bool {
+  if @replaced is some(replaced) { replaced.dates.runs.size == 0 and @dates.runs.size == 0 }
 }
 
 pub spec fn gives(departures: [Departure], day: DayNumber, slot: Slot) -> Bool {

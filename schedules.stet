@@ -118,7 +118,9 @@ fn Pattern.position(self, day: DayNumber) -> Int {
 }
 
 // Whether the rhythm has this day, if it's counted from `first`.
-pub fn Rhythm.lands_on(self, first: DayNumber, day: DayNumber) -> Bool {
+fn Rhythm.reaches(self, first: DayNumber, day: DayNumber) -> Bool {
+  claim result == @lands_on(first, day)
+
   @pattern.has(day) and (@pattern.position(day) - @pattern.position(first)) % @step == 0
 }
 
@@ -136,7 +138,7 @@ pub fn Rhythm.days_of(self, run: Run) -> List<DayNumber> {
     invariant day >= run.first and (day - run.first) % @stride() == 0
     invariant every each: DayNumber { days.has(each) == (each < day and @meets_on(run, each)) }
 
-    if @lands_on(run.first, day) and not skipped.has(day) { days.push(day) }
+    if @reaches(run.first, day) and not skipped.has(day) { days.push(day) }
     day += @stride()
   }
 
@@ -271,7 +273,7 @@ fn Rhythm.skipped_between(self, from: DayNumber, to: DayNumber) -> List<DayNumbe
     }
   }
 
-  if not @lands_on(from, to) { return none }
+  if not @reaches(from, to) { return none }
 
   var skipped = List<DayNumber>(), day = from + @stride()
   while day < to {
@@ -280,7 +282,7 @@ fn Rhythm.skipped_between(self, from: DayNumber, to: DayNumber) -> List<DayNumbe
       skipped.has(each) == (from < each < day and each < to and @lands_on(from, each))
     }
 
-    if @lands_on(from, day) { skipped.push(day) }
+    if @reaches(from, day) { skipped.push(day) }
     if skipped.size > max_skipped_in_a_row { return none }
     day += @stride()
   }
@@ -293,6 +295,15 @@ fn Rhythm.skipped_between(self, from: DayNumber, to: DayNumber) -> List<DayNumbe
 pub spec fn is_ascending(days: [DayNumber]) -> Bool {
   every i in 0..days.size {
     every j in 0..i { days[j] < days[i] }
+  }
+}
+
+// Whether the rhythm has this day, if it's counted from `first`.
+pub spec fn Rhythm.lands_on(self, first: DayNumber, day: DayNumber) -> Bool {
+  match @pattern {
+    :weekly(weekdays) => weekdays.has(weekday(day)) and (day - first) % @step == 0
+    :monthly(month_day) =>
+      month_day.means(day) and (month_day.page(day) - month_day.page(first)) % @step == 0
   }
 }
 
