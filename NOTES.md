@@ -4,6 +4,7 @@
 - **Should a monthly run be cut short to print fewer dates?** We say no, since its runs are "as for weekly runs". Each goes on for as long as it can. So the 15th of January, February, March and June is four listed dates, and not a run "plus" one. The alternative is to search for the best places to cut, in weekly runs too.
 - **Whose dates are counted, if two headlines take in different ones?** A monthly headline is used if it prints fewer dates, and leaves no call within 6 hours of the usual time to `Also` that the other takes in. Otherwise each is also charged for the dates that it leaves to `Also` and the other takes in, or two usual dates and one that a clock change moves would never be one run. Monthly runs that lack most of the usual dates get no such credit. The alternative is to count the whole line, which that run doesn't shorten.
 - **Is a call on the first Tuesday at one time and the third at another one series, or two?** We say one if the times are within 6 hours, since a clock change could explain that, and otherwise two. The alternative is for the caller to name each occurrence's series.
+- **What if the usual time's dates have no monthly form?** A call on the 28th that clock changes push past midnight in most months is usually on the 29th, and one on the last day can likewise be usually on its eve. Rule 6 comes first, so those dates are listed and the rest come after `Also`. Rule 9 also takes a clock change to be at most 6 hours. The alternative is to make the rarer time the usual one.
 
 ## Rules that must always hold
 1. If I follow my place's line, I turn up for every occurrence at the right time, I know when it ends, and I never turn up for one that isn't there.

@@ -12,6 +12,15 @@ Announces an event or a series to people in several time zones. Places whose clo
 
 That's from demo/main.stet. The dates after `Except` are the headline's, at another time. Those after `Also` come as well as the headline's. A time carries its offset, as in `01:30 UTC+1`, if it happens twice, or if the clocks change during the event and haven't changed back by its end.
 
+A series on a day of the month gets a run too, in each place's own dates. This one is on the first Tuesday at 15:00 in Honolulu:
+
+    Honolulu (HST, UTC-10): monthly on the first Tuesday from 5 Jan to 7 Dec 2027 at 15:00–16:00
+    Tokyo (JST): monthly on the Wednesday after the first Tuesday from 6 Jan to 8 Dec 2027 at 10:00–11:00
+    New York (EST/EDT, UTC-5/-4): monthly on the first Tuesday from 5 Jan to 7 Dec 2027 at 21:00–22:00
+      Except Tue 5 Jan, Tue 2 Feb, Tue 2 Mar and Tue 7 Dec 2027: 20:00–21:00, starting 1 hour earlier than usual
+
+Other patterns include "the last Friday", "the first and third Thursdays", "the 15th" and "the last day", from monthly to every 6 months. NOTES.md lists the forms, and says when each is used.
+
 ## Using it
 Add this folder to your program with `stet add DIR local/manyplaces`. The package reads no clock and no file.
 
@@ -61,7 +70,8 @@ Of the lines that `summarize` returns:
 
 `announce` makes a draft of each of those lines, which holds every date, time and label that it then prints. Of that draft:
 - The headline's dates, less those after `Except`, along with the dates and times of the `Except` and `Also` rows, are every occurrence and nothing else. The headline has the line's usual time.
-- That holds with runs read as the calendar has them: their weekdays, their ends and the dates that they skip. No list gives a date twice, and a run begins and ends on dates that it includes.
+- That holds with runs read as the calendar has them: their weekdays or days of the month, their steps, their ends and the dates that they skip. A first Wednesday has no Wednesday before it in its month, and a last has none after it. No list gives a date twice, and a run begins and ends on dates that it includes.
+- Under a monthly headline, the dates after `Except` and "moved to" are listed one by one.
 - A date after `Except` is in the headline, and is replaced once. The row is right about how much earlier or later it starts, and about the date that it moves to.
 - If several occurrences could replace such a date, none starts nearer to the usual time than the one that does. That counts all those on the date, and those within 6 hours across midnight.
 - Unless zones are hidden, each place's label is true of its own zone. It covers the start and the end of every occurrence, and has nothing else.
@@ -72,10 +82,12 @@ Both calls refuse the input that's listed above, and no other. The reason that t
 These proofs are about calls that return. They rely on Stet's `zone`, `time` and `unicode` libraries, which say what a zone's clocks show and which characters can be seen. Some indexes and sums are only checked at run time, where a failure would be a panic.
 
 ## What's only tested
-The proofs stop where a draft is put into words. So the printing of names, labels, dates, weekdays, times, offsets and next-day marks is only tested:
+The proofs stop where a draft is put into words. So the printing of names, labels, patterns, dates, weekdays, times, offsets and next-day marks is only tested:
 - A separate reader, which knows only the calendar and one place's clock, has to get every occurrence back from the text. It also has to find that place's own zone in its label, and a weekday for every date. That's tried on generated series and zones in generated wordings, and on every zone in the tz database.
-- Every time of day, and every date of five sample years, is compared with what strftime writes. Every set of weekdays, and every offset of up to a day, is read back.
+- Every time of day, and every date of five sample years, is compared with what strftime writes. Every set of weekdays, every monthly pattern and step, and every offset of up to a day, is read back.
+
+It's only tested that three or more dates in an unbroken monthly pattern get one run, with the calls that clock changes move after `Except`. Every pattern and step is tried on steady clocks, and generated ones on clocks that change by up to three hours. It doesn't hold if the usual time falls on a day that has no form, such as the 29th.
 
 It's only tested that the abbreviations on the short list have one meaning. The tz database has never had a second meaning for them, and none is among those that the tests know to be doubtful.
 
-So are the choices that don't change what an announcement means: the order of lines and rows, which time is the usual one in a tie, when dates become a run, which dates of other times the headline takes in and crosses out, whether a change within 6 hours of the usual time is told as a move across midnight, and which of a zone's names count as abbreviations.
+So are the choices that don't change what an announcement means: the order of lines and rows, which time is the usual one in a tie, when dates become a run and which pattern it has, which dates of other times the headline takes in and crosses out, whether a change within 6 hours of the usual time is told as a move across midnight, and which of a zone's names count as abbreviations.

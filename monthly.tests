@@ -39,6 +39,15 @@ test "a place that's a day ahead is told the day after, unless the plain form fi
     == "Tokyo (JST): monthly on the first Wednesday from 6 Jan to 2 Jun 2027 at 10:00–11:00"
 }
 
+test "the README's monthly series" {
+  expect told(calls_on(first_tuesdays, "15:00", honolulu), [honolulu, tokyo, new_york]) == """
+    Honolulu (HST, UTC-10): monthly on the first Tuesday from 5 Jan to 7 Dec 2027 at 15:00–16:00
+    Tokyo (JST): monthly on the Wednesday after the first Tuesday from 6 Jan to 8 Dec 2027 at 10:00–11:00
+    New York (EST/EDT, UTC-5/-4): monthly on the first Tuesday from 5 Jan to 7 Dec 2027 at 21:00–22:00
+      Except Tue 5 Jan, Tue 2 Feb, Tue 2 Mar and Tue 7 Dec 2027: 20:00–21:00, starting 1 hour earlier than usual
+    """
+}
+
 test "a place that's a day behind is told the day before, even in another month" {
   dates = "01-06 02-03 03-03 04-07 05-05 06-02 07-07 08-04 09-01 10-06 11-03 12-01"
   expect told(calls_on(dates, "10:00", tokyo), [honolulu])
@@ -155,5 +164,14 @@ test "two dates form no run, so the one that a clock change moves comes after Al
   expect told(calls_on("03-02 04-06", "08:00", new_york), [tokyo]) == """
     Tokyo (JST): Tue 2 Mar 2027 at 22:00–23:00
       Also Tue 6 Apr 2027: 21:00–22:00
+    """
+}
+
+// The usual time is the commonest, even if a rarer one would have had a run.
+test "the day before the last day has no form, so a call that's usually then is only listed" {
+  series = calls_on("01-31 02-28 03-31", "04:30", "UTC")
+  expect told(series, [new_york]) == """
+    New York (EST/EDT, UTC-5/-4): Sat 30 Jan and Sat 27 Feb 2027 at 23:30–00:30 (ends the next day)
+      Also Wed 31 Mar 2027: 00:30–01:30
     """
 }

@@ -230,12 +230,13 @@ test "an unbroken monthly series is one run, however the clocks change" (seed: u
       days = form[rng.below(form.size)]
       dates = unbroken_dates(edit rng, days, 1 + rng.below(6), pick(edit rng, [3, 3, 4, 5, 7, 12]))
 
-      // There's no form for two days after a first Tuesday, or for the day after a 28th.
-      can_cross_midnight = not days.contains(" the ") and days != "28th"
-      series = calls_at(
-        30m * if can_cross_midnight { pick(edit rng, [0, 1, 24, 45, 47]) } else { 24 },
-        dates,
-      )
+      // The usual time has to stay on days that have a form. There's none for two days after a
+      // first Tuesday, the day after a 28th or the day before a last day.
+      var half_hours: List<Int> = [24]
+      if not days.contains(" the ") and days != "last day" { half_hours.extend([0, 1]) }
+      if not days.contains(" the ") and days != "28th" { half_hours.extend([45, 47]) }
+
+      series = calls_at(30m * pick(edit rng, half_hours), dates)
       zone = restless_zone(edit rng, dates)
       expect_read_back(series, [zone], Wording {})
 
@@ -308,4 +309,11 @@ test "odd monthly series read back exactly" (seed: u64, wording: Wording) {
       ["Pacific/Kiritimati", "Pacific/Pago_Pago", "Australia/Sydney"].map(name => city(name).zone)
     expect_read_back(series, [restless_zone(edit rng, dates), far_away[rng.below(3)]], wording)
   }
+}
+
+test "a monthly series in the first or last year reads back at the largest offsets" {
+  year = each("0002", "9997")
+  dates = day("{year}-01-01").through(day("{year}-12-31")).filter(date => date.day == 1)
+  zones = [-611_999, 611_999].map(seconds => Zone.from_changes(Offset { seconds, name: "" }, []))
+  expect_read_back(calls_at(0h, dates), zones, Wording {})
 }
