@@ -30,9 +30,9 @@ pub fn read_line(rows: [Text], zone: Zone) -> List<Occurrence> {
 
     (slot, remark) = times.cut_text(", starting ")
     if word == "Except" {
-      usual_start = start_on_clock(read_schedule(named)[0], usual)
-      expect start_on_clock(read_schedule(actual)[0], slot) - usual_start
-        == read_remark(remark else "")
+      shift = read_remark(remark else "")
+      expect read_schedule(named).sorted().map(date => start_on_clock(date, usual) + shift)
+        == read_schedule(actual).sorted().map(date => start_on_clock(date, slot))
     }
 
     for date in read_schedule(actual) { found.push(read_slot(date, slot, zone)) }

@@ -285,6 +285,14 @@ test "every monthly pattern is found, and told in the first form that fits" {
 
 test "odd monthly series read back exactly" (seed: u64, wording: Wording) {
   set_time_limit(120s)
+  expect_odd_monthly_read_back(seed, wording)
+}
+
+test "listed dates that move to a monthly run read back" {
+  expect_odd_monthly_read_back(2_490_629_646_927_219_922, Wording {})
+}
+
+fn expect_odd_monthly_read_back(seed: u64, wording: Wording) {
   var rng = random.new(seed)
   for form in monthly_forms() {
     var series = List<Occurrence>()
