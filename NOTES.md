@@ -1,10 +1,7 @@
 # Notes
 
 ## Open questions about the spec
-- **Should a monthly run be cut short to print fewer dates?** We say no, since its runs are "as for weekly runs". Each goes on for as long as it can. So the 15th of January, February, March and June is four listed dates, and not a run "plus" one. The alternative is to search for the best places to cut, in weekly runs too.
-- **Whose dates are counted, if two headlines take in different ones?** A monthly headline is used if it prints fewer dates, and leaves no call within 6 hours of the usual time to `Also` that the other takes in. Otherwise each is also charged for the dates that it leaves to `Also` and the other takes in, or two usual dates and one that a clock change moves would never be one run. Monthly runs that lack most of the usual dates get no such credit. The alternative is to count the whole line, which that run doesn't shorten.
-- **Is a call on the first Tuesday at one time and the third at another one series, or two?** We say one if the times are within 6 hours, since a clock change could explain that, and otherwise two. The alternative is for the caller to name each occurrence's series.
-- **What if the usual time's dates have no monthly form?** A call on the 28th that clock changes push past midnight in most months is usually on the 29th, and one on the last day can likewise be usually on its eve. Rule 6 comes first, so those dates are listed and the rest come after `Also`. Rule 9 also takes a clock change to be at most 6 hours. The alternative is to make the rarer time the usual one.
+- **Should the current year go where a reader could take its dates for another year's?** We say no, since rule 1 comes first. A date with no year takes the next one that's printed, so "from 2 Mar 2027 to 25 Apr 2028" would become a run of eight weeks in 2028. Such a row keeps all its years. One alternative is to keep every year on any line that has two, which is plainer but spares less. Another is to say "this year", which rule 12 forbids.
 
 ## Rules that must always hold
 1. If I follow my place's line, I turn up for every occurrence at the right time, I know when it ends, and I never turn up for one that isn't there.
@@ -15,7 +12,10 @@
 6. The start and end that are given as usual are the ones that I'll be told most often.
 7. If my usual call is said to have moved, it's to the nearest session that day, and not to one that's further off.
 8. If I work out my line's monthly pattern on a calendar, and apply its skips and exceptions, I get exactly my occurrences. A second Wednesday is never called the first.
-9. If my dates are, apart from clock changes, three or more in an unbroken monthly pattern, I get one run. A call that a clock change moves comes after `Except`, and never after `Also`.
+9. If my dates are, apart from clock changes, three or more in an unbroken monthly pattern, I get one run. A call that a clock change moves comes after `Except`, and never after `Also`. That's promised only if the clock changes move a call by at most 6 hours, and the usual time's dates have a monthly form.
+10. If I give no current year, or one in which none of my dates falls, no year is left out for it.
+11. If every date on my line is in the current year, and they aren't ISO dates, none of them shows a year.
+12. Giving the current year removes years, and changes no other word.
 
 ## Other rules that a user would notice
 - Places agree when their clocks show the same date and time at the start and the end of every occurrence. So London and Lisbon share a line, and each keeps its own abbreviations.
@@ -34,6 +34,7 @@
 - If two exceptions are equally near the usual time on one date, the one whose time occurs first in the series is told as the change, and the other as extra.
 - "1 hour earlier than usual" compares what the local clock shows. It doesn't say whose clocks changed, or whether the organizer moved the call.
 - Dates become a run ("Tuesdays from … to …") only if that's shorter than listing them. A run skips at most two dates in a row.
+- A run, weekly or monthly, goes on for as long as it can. So the 15th of January, February, March and June is four listed dates, and not a run "plus" one.
 - A monthly run begins "monthly on", "every other month on" or "every N months on", for N from 3 to 6. Then comes one of five forms, whose words no preference changes:
   1. "the last Friday", or the first, second, third or fourth.
   2. "the first and third Fridays", or the second and fourth.
@@ -43,6 +44,12 @@
 - An extra date on a monthly pattern's day, in a month between its steps, comes after "plus" if that's shorter than ending the run there.
 - In forms 4 and 5, months are counted by the weekday that's named second, starting with the run's first date.
 - A headline or a row uses a monthly pattern, in its line's own dates, if that prints fewer dates than weekly runs or a list. If it prints as many, it only replaces "every 4 weeks" or a longer step.
+- If two headlines take in different dates, the monthly one is used if it prints fewer, and leaves no call within 6 hours of the usual time to `Also` that the other takes in. Otherwise each is also charged for the dates that it leaves to `Also` and the other takes in. Monthly runs that lack most of the usual dates get no such credit.
+- Calls on the first Tuesday at one time and the third at another are one series if the times are within 6 hours, and otherwise two.
+- The commonest time is the usual one even if its dates have no monthly form, as the 29th and the eve of the last day don't. Those dates are then listed, and the rest come after `Also`.
 - Among monthly patterns that tie, the lowest form wins, then the shorter step, and then "last" before "fourth". But a headline first takes the one that leaves out the fewest calls within 6 hours of the usual time, as rule 9 needs.
 - Under a monthly headline, `Except` and "moved to" list their dates one by one.
+- A date with no year is in the next year that its row prints, or in the current year if none follows. A headline is a row, as is each `Except` and `Also`.
+- A row leaves out the current year from all its dates or from none. It keeps it if it prints a later year, or an earlier year after a date in the current one. So "from 1 Dec 2026 to 26 Jan" goes without, and "from 7 Dec 2027 to 4 Jan 2028 (but not 28 Dec 2027)" doesn't.
+- An `Also` row also keeps the current year under a headline that reaches a later one, since nothing else says that its dates come sooner.
 - Names are compared without regard to case, invisible characters, or the kind and number of spaces around their words. Letters that look alike in different alphabets are different. A name that's given twice with the same label is listed once. If a name has a comma, slashes separate it from those beside it.
