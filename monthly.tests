@@ -1,19 +1,13 @@
 // Whole announcements of monthly series.
 
 import ./manyplaces { Occurrence, announce }
-import ./samples { calls, city, hour }
+import ./samples { calls, calls_on, city }
 
 const new_york = "America/New_York"
 const tokyo = "Asia/Tokyo"
 const honolulu = "Pacific/Honolulu"
 
 const first_tuesdays = "01-05 02-02 03-02 04-06 05-04 06-01 07-06 08-03 09-07 10-05 11-02 12-07"
-
-// Returns hour-long calls at a local time, on some months and days of 2027.
-fn calls_on(dates: Str, at: Str, zone_name: Str) -> List<Occurrence> {
-  cron = "{hour(at).minute} {hour(at).hour} * * *"
-  dates.words().map(date => calls(1, cron, zone_name, "2027-{date}")[0])
-}
 
 fn told(series: [Occurrence], zone_names: [Str]) -> Text {
   announce(series, zone_names.map(name => city(name)))

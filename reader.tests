@@ -41,6 +41,30 @@ pub fn read_line(rows: [Text], zone: Zone) -> List<Occurrence> {
   found + usual_dates.map(date => read_slot(date, usual, zone))
 }
 
+// Gives each date that has no year the next one in its row, or the current one if none follows.
+pub fn fill_in_years(row: Str, current_year: Int) -> Text {
+  words = row.split(' ').list()
+  var filled = List<Text>(), year = current_year.zero_pad(4), has_year = false
+  for at, each in reverse words {
+    word = each.trim_chars(ascii_set(",):"))
+    ends_date = at > 0
+      and ((is_day(words[at - 1]) and is_month(word)) or (is_month(words[at - 1]) and is_day(word)))
+    filled.push(
+      if ends_date and not has_year { "{word} {year}{each[word.size..]}" } else { "{each}" }
+    )
+    has_year = word.size == 4 and word.to_u64() is not none
+    if has_year { year = word }
+  }
+
+  filled.reversed().join(" ")
+}
+
+fn is_day(word: Str) -> Bool { word.size <= 2 and word.to_u64() is not none }
+
+fn is_month(word: Str) -> Bool {
+  time.month_names.any(name => name == word or name[..3] == word)
+}
+
 pub data Label { abbreviations: List<Text> = [], offsets: List<Duration> = [] }
 
 // Returns what a line's first row says of the zone of the place with this name.

@@ -13,7 +13,8 @@ fn expect_read_back(occurrences: [Occurrence], zones: [Zone], wording: Wording) 
   places =
     List.filled_by(zones.size, at => Place { name: "The branch office <{at}>", zone: zones[at] })
   var told = List<List<Text>>()
-  for row in announce(occurrences, places, Wording { ..wording, title: "" }).lines() {
+  for text in announce(occurrences, places, Wording { ..wording, title: "" }).lines() {
+    row = wording.current_year.map(year => reader.fill_in_years(text, year)) else "{text}"
     if row.starts_with(" ") { told[told.size - 1].push(row) } else { told.push([row]) }
   }
 

@@ -49,6 +49,12 @@ pub fn calls(count: Size, schedule: Str, zone_name: Str, from: Str) -> List<Occu
   series
 }
 
+// Returns hour-long calls at a local time, on some months and days of 2027.
+pub fn calls_on(dates: Str, at: Str, zone_name: Str) -> List<Occurrence> {
+  cron = "{hour(at).minute} {hour(at).hour} * * *"
+  dates.words().map(date => calls(1, cron, zone_name, "2027-{date}")[0])
+}
+
 // Eight Tuesdays at 09:00 in New York, whose clocks change on 14 March. Europe's do on the 28th.
 pub fn spring_calls() -> List<Occurrence> {
   calls(8, "0 9 * * tue", "America/New_York", "2027-03-01")

@@ -6,6 +6,7 @@ import ./clocks { ClockTime, Slot }
 import ./months { DayOfMonth, MonthDay, Weeks }
 import ./outlines { Departure, Outline }
 import ./schedules { Rhythm, Run, Schedule, Weekday }
+import ./years
 
 pub type HourStyle = twenty_four | twelve
 pub type DateStyle = day_first | month_first | iso
@@ -18,6 +19,7 @@ pub data Wording {
   dates: DateStyle = :day_first,      // 2 Mar 2027, Mar 2, 2027 or 2027-03-02
   names: NameStyle = :short,          // Tue 2 Mar or Tuesday 2 March
   zones: ZoneStyle = :abbreviations,  // Tokyo (JST), Tokyo (UTC+9) or Tokyo
+  current_year: Int? = none,          // 2 Mar 2027, or 2 Mar if this is 2027
 }
 
 const weekday_names: [Str; 7] = [
@@ -44,24 +46,30 @@ internal fn Wording.page(self, take lines: List<Text>) -> Text {
 
 // Returns the row that follows a line's places, and then an indented row for each exception.
 internal fn Wording.times(self, outline: Outline) -> Text {
-  var text = "{@schedule(outline.headline)} at {@slot(outline.usual)}"
-  for departure in outline.departures { text.add("\n  {@departure(departure)}") }
+  omitted = years.omitted_from_headline(outline.headline, @current_year)
+  var text = "{@schedule(outline.headline, omitted)} at {@slot(outline.usual)}"
+  for at, year in years.omitted_from_departures(outline, @current_year) {
+    text.add("\n  {@departure(outline.departures[at], year)}")
+  }
+
   text
 }
 
-fn Wording.departure(self, departure: Departure) -> Text {
+fn Wording.departure(self, departure: Departure, omitted_year: Int?) -> Text {
   times = @slot(departure.slot)
-  replaced = departure.replaced else return "Also {@schedule(departure.dates)}: {times}"
+  replaced =
+    departure.replaced else return "Also {@schedule(departure.dates, omitted_year)}: {times}"
 
   // The dates after "Except" are always the ones to cross out. In a daily series, the dates that
   // they move to may have a usual occurrence too.
   move = if replaced.shift.days_later == 0 {
     ""
   } else {
-    "moved to {@schedule(departure.dates)} at "
+    "moved to {@schedule(departure.dates, omitted_year)} at "
   }
 
-  "Except {@schedule(replaced.dates)}: {move}{times}{shift_mark(replaced.shift.seconds_later)}"
+  crossed_out = @schedule(replaced.dates, omitted_year)
+  "Except {crossed_out}: {move}{times}{shift_mark(replaced.shift.seconds_later)}"
 }
 
 fn shift_mark(seconds_later: Int) -> Text {
@@ -79,8 +87,9 @@ fn length_phrase(seconds: Int) -> Text {
 }
 
 // Returns a schedule's dates, as in "Tuesdays from 2 Mar to 20 Apr 2027, plus Thu 22 Apr 2027".
-fn Wording.schedule(self, schedule: Schedule) -> Text {
-  others = join_with_and(@date_list(schedule.others, has_weekdays: true))
+fn Wording.schedule(self, schedule: Schedule, omitted_year: Int? = none) -> Text {
+  others =
+    join_with_and(@date_list(schedule.others, has_weekdays: true, omitted_year: omitted_year))
   if schedule.runs.is_empty() { return others }
 
   // The rhythm's phrase may have given the weekday of all the runs' dates.
@@ -89,14 +98,14 @@ fn Wording.schedule(self, schedule: Schedule) -> Text {
     :monthly(month_day) => month_day is not :by_weekday(_, _, _)
   }
 
-  runs = join_with_and(schedule.runs.map(run => @run(run, has_weekdays)))
+  runs = join_with_and(schedule.runs.map(run => @run(run, has_weekdays, omitted_year)))
   "{rhythm_phrase(schedule.rhythm)} {runs}{if others.is_empty() { "" } else { ", plus {others}" }}"
 }
 
-fn Wording.run(self, run: Run, has_weekdays: Bool) -> Text {
-  span = "from {@date_list([run.first, run.last], has_weekdays).join(" to ")}"
+fn Wording.run(self, run: Run, has_weekdays: Bool, omitted_year: Int?) -> Text {
+  span = "from {@date_list([run.first, run.last], has_weekdays, omitted_year).join(" to ")}"
   if run.skipped.is_empty() { return span }
-  "{span} (but not {join_with_and(@date_list(run.skipped, has_weekdays))})"
+  "{span} (but not {join_with_and(@date_list(run.skipped, has_weekdays, omitted_year))})"
 }
 
 fn rhythm_phrase(rhythm: Rhythm) -> Text {
@@ -168,11 +177,17 @@ table ordinal_suffix(number: DayOfMonth) -> Str {
 
 fn weekday_name(weekday: Weekday) -> Str { weekday_names[weekday - 1] }
 
-// Of the dates in one year, only the last is given the year.
-fn Wording.date_list(self, days: [DayNumber], has_weekdays: Bool) -> List<Text> {
+// Of the dates in one year, only the last is given the year, and none is if it's omitted.
+fn Wording.date_list(
+  self,
+  days: [DayNumber],
+  has_weekdays: Bool,
+  omitted_year: Int?,
+) -> List<Text> {
   dates = days.map(day => Date.from_day_number(day))
   List.filled_by(dates.size, at => {
-    date = @date(dates[at], has_year: dates.get(at + 1)?.year != dates[at].year)
+    year = dates[at].year
+    date = @date(dates[at], has_year: omitted_year != year and dates.get(at + 1)?.year != year)
     if has_weekdays { "{@name(weekday_name(dates[at].weekday()))} {date}" } else { date }
   })
 }

@@ -93,7 +93,7 @@ test "every date of a year is written as strftime writes it, with its weekday" {
 
   for year in ["0002", "0999", "1969", "2028", "9997"] {
     for date in day("{year}-01-01").through(day("{year}-12-31")) {
-      expect wording.date_list([date.day_number()], has_weekdays: true)
+      expect wording.date_list([date.day_number()], has_weekdays: true, omitted_year: none)
         == [zone.format(pattern, date.start_of_day())]
     }
   }

@@ -1,0 +1,143 @@
+import ./manyplaces { Occurrence, Place, Wording, announce }
+import ./samples { calls, calls_on, city, lasting }
+
+const new_york = "America/New_York"
+const tokyo = "Asia/Tokyo"
+
+const in_2027 = Wording { current_year: 2027 }
+
+fn told(series: [Occurrence], zone_names: [Str], wording: Wording = in_2027) -> Text {
+  announce(series, zone_names.map(name => city(name)), wording)
+}
+
+// Returns calls at 10:00 in Tokyo.
+fn tuesdays(count: Size, from: Str) -> List<Occurrence> {
+  calls(count, "0 10 * * tue", tokyo, from)
+}
+
+test "one call goes without the current year" {
+  expect told([lasting(90m, "2027-03-02 14:00")], ["Europe/Paris", tokyo]) == """
+    Paris (CET): Tue 2 Mar at 15:00–16:30
+    Tokyo (JST): Tue 2 Mar at 23:00–00:30 (ends the next day)
+    """
+}
+
+test "runs, exceptions and moved dates go without the current year" {
+  series = calls(8, "0 10 * * tue", new_york, "2027-03-01")
+  expect told(series, [new_york, "Europe/London", tokyo]) == """
+    New York (EST/EDT, UTC-5/-4): Tuesdays from 2 Mar to 20 Apr at 10:00–11:00
+    London (GMT/BST, UTC+0/+1): Tuesdays from 2 Mar to 20 Apr at 15:00–16:00
+      Except Tue 16 Mar and Tue 23 Mar: 14:00–15:00, starting 1 hour earlier than usual
+    Tokyo (JST): Tuesdays from 2 Mar to 20 Apr at 23:00–00:00 (ends the next day)
+      Except Tue 2 Mar and Tue 9 Mar: moved to Wed 3 Mar and Wed 10 Mar at 00:00–01:00, starting 1 hour later than usual
+    """
+}
+
+test "skipped and extra dates go without the current year" {
+  dates = "01-29 02-26 03-26 04-30 05-28 06-25 07-30 09-24 10-29 11-26 12-17"
+  expect told(calls_on(dates, "10:00", tokyo), [tokyo])
+    == "Tokyo (JST): monthly on the last Friday from 29 Jan to 26 Nov (but not 27 Aug), plus Fri 17 Dec at 10:00–11:00"
+}
+
+test "a second series goes without the current year" {
+  thursdays = calls_on("01-14 02-11 03-11 04-08 05-13 06-10", "17:00", tokyo)
+  expect told(tuesdays(26, "2027-01-05") + thursdays, [tokyo]) == """
+    Tokyo (JST): Tuesdays from 5 Jan to 29 Jun at 10:00–11:00
+      Also monthly on the second Thursday from 14 Jan to 10 Jun: 17:00–18:00
+    """
+}
+
+test "the comma goes with the year, and a title or a name keeps its own" {
+  series = calls_on("03-02 03-11", "10:00", tokyo)
+  wording = Wording {
+    ..in_2027,
+    title: "Plans for 2027",
+    hours: :twelve,
+    dates: :month_first,
+    names: :full,
+  }
+
+  expect told(series, [tokyo], wording) == """
+    Plans for 2027
+    Tokyo (JST): Tuesday March 2 and Thursday March 11 at 10:00 am–11:00 am
+    """
+  expect announce(series, [Place { ..city(tokyo), name: "Class of 1 Mar 2027" }], in_2027)
+    == "Class of 1 Mar 2027 (JST): Tue 2 Mar and Thu 11 Mar at 10:00–11:00"
+}
+
+test "ISO dates keep their year" {
+  expect told(calls_on("03-02 03-11", "10:00", tokyo), [tokyo], Wording { ..in_2027, dates: :iso })
+    == "Tokyo (JST): Tue 2027-03-02 and Thu 2027-03-11 at 10:00–11:00"
+}
+
+test "each line goes by its own local year" {
+  expect told(calls_on("01-01", "10:00", tokyo), [tokyo, "Pacific/Honolulu"]) == """
+    Tokyo (JST): Fri 1 Jan at 10:00–11:00
+    Honolulu (HST, UTC-10): Thu 31 Dec 2026 at 15:00–16:00
+    """
+}
+
+test "a year that has none of the dates changes nothing" {
+  others: List<Int?> = [none, 2027, 2029, 0, -2028, Int.min_value(), Int.max_value()]
+  for current_year in others {
+    expect told(tuesdays(8, "2028-03-07"), [tokyo], Wording { current_year })
+      == "Tokyo (JST): Tuesdays from 7 Mar to 25 Apr 2028 at 10:00–11:00"
+  }
+}
+
+test "a run or a list that goes on into next year keeps the current one" {
+  expect told(tuesdays(61, "2027-03-02"), [tokyo])
+    == "Tokyo (JST): Tuesdays from 2 Mar 2027 to 25 Apr 2028 at 10:00–11:00"
+  expect told(tuesdays(2, "2027-12-28"), [tokyo])
+    == "Tokyo (JST): Tue 28 Dec 2027 and Tue 4 Jan 2028 at 10:00–11:00"
+}
+
+// 2027 and 2038 have the same calendar, so not even a weekday would tell these apart.
+test "two series that only differ in a year aren't told alike" {
+  last = tuesdays(1, "2038-03-09")
+  expect told(tuesdays(1, "2027-03-02") + last, [tokyo])
+    != told(tuesdays(1, "2038-03-02") + last, [tokyo])
+}
+
+test "a run that began last year goes without the current one, unless last year's follows it" {
+  expect told(tuesdays(9, "2026-12-01"), [tokyo])
+    == "Tokyo (JST): Tuesdays from 1 Dec 2026 to 26 Jan at 10:00–11:00"
+  expect told(tuesdays(4, "2027-01-05") + [lasting(1h, "2026-12-03 01:00")], [tokyo])
+    == "Tokyo (JST): Tuesdays from 5 Jan to 26 Jan 2027, plus Thu 3 Dec 2026 at 10:00–11:00"
+}
+
+test "a run keeps the current year if another run is in the next" {
+  expect told(tuesdays(4, "2027-03-02") + tuesdays(4, "2028-09-05"), [tokyo])
+    == "Tokyo (JST): Tuesdays from 2 Mar to 23 Mar 2027 and from 5 Sep to 26 Sep 2028 at 10:00–11:00"
+}
+
+test "an extra date keeps the current year after next year's run" {
+  series = tuesdays(8, "2028-03-07")
+  expect told(series + calls_on("05-06", "10:00", tokyo), [tokyo])
+    == "Tokyo (JST): Tuesdays from 7 Mar to 25 Apr 2028, plus Thu 6 May 2027 at 10:00–11:00"
+  expect told(series + calls_on("05-06", "17:00", tokyo), [tokyo]) == """
+    Tokyo (JST): Tuesdays from 7 Mar to 25 Apr 2028 at 10:00–11:00
+      Also Thu 6 May 2027: 17:00–18:00
+    """
+}
+
+test "an exception goes without the current year, unless it moves into the next" {
+  var series = calls(8, "0 23 * * fri", "UTC", "2027-12-03")
+  series[1] = lasting(1h, "2027-12-10 22:00")
+  series[4] = lasting(1h, "2028-01-01 00:00")
+  expect told(series, ["UTC"]) == """
+    UTC (UTC): Fridays from 3 Dec 2027 to 21 Jan 2028 at 23:00–00:00 (ends the next day)
+      Except Fri 10 Dec: 22:00–23:00, starting 1 hour earlier than usual
+      Except Fri 31 Dec 2027: moved to Sat 1 Jan 2028 at 00:00–01:00, starting 1 hour later than usual
+    """
+}
+
+test "exceptions that began last year go without the current one" {
+  var series = tuesdays(9, "2026-12-01")
+  series[4] = lasting(1h, "2026-12-29 02:00")
+  series[5] = lasting(1h, "2027-01-05 02:00")
+  expect told(series, [tokyo]) == """
+    Tokyo (JST): Tuesdays from 1 Dec 2026 to 26 Jan at 10:00–11:00
+      Except Tue 29 Dec 2026 and Tue 5 Jan: 11:00–12:00, starting 1 hour later than usual
+    """
+}
