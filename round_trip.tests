@@ -326,3 +326,58 @@ test "a monthly series in the first or last year reads back at the largest offse
   zones = [-611_999, 611_999].map(seconds => Zone.from_changes(Offset { seconds, name: "" }, []))
   expect_read_back(calls_at(0h, dates), zones, Wording {})
 }
+
+// One or two series, each near the start, the middle or the end of 2027.
+fn series_around_2027(edit rng: Rng, home: Zone) -> List<Occurrence> {
+  var series = List<Occurrence>()
+  for _ in 0..=rng.below(2) {
+    origin =
+      utc("2027-01-01 00:00") + 24h * pick(edit rng, [-300, -21, -7, 0, 70, 344, 364, 365, 420])
+    series.append(odd_series(edit rng, origin, home))
+  }
+
+  series
+}
+
+test "odd series read back exactly without the current year" (seed: u64, wording: Wording) {
+  set_time_limit(120s)
+  var rng = random.new(seed)
+  for year in 2026..=2028 {
+    zones = [odd_zone(edit rng, utc("2027-12-18 00:00")), city("Australia/Sydney").zone]
+    series = series_around_2027(edit rng, zones[rng.below(2)])
+    expect_read_back(series, zones, Wording { ..wording, current_year: year })
+  }
+}
+
+fn without_year(text: Str, year: Int) -> Text {
+  text.replace(", {year}", "").replace(" {year}", "")
+}
+
+test "the current year is all that goes, and it goes from any line that has no other" (
+  seed: u64,
+  style: Wording,
+) {
+  set_time_limit(120s)
+  var rng = random.new(seed)
+  place = Place { name: "Here", zone: odd_zone(edit rng, utc("2027-12-18 00:00")) }
+  series = series_around_2027(edit rng, city("Australia/Sydney").zone)
+  wording = Wording { ..style, title: "", current_year: none }
+  plain = announce(series, [place], wording)
+  printed = plain.words()
+    .filter_map(word => word.trim_chars(ascii_set(",):")).to_int())
+    .filter(number => number > 2000)
+
+  for year in 2025..=2029 {
+    text = announce(series, [place], Wording { ..wording, current_year: year })
+    if not printed.has(year) or wording.dates is :iso {
+      expect text == plain
+    } else if printed.all(each => each == year) {
+      expect text == without_year(plain, year)
+    } else {
+      expect text.lines().size == plain.lines().size
+      for at, row in plain.lines() {
+        expect text.lines()[at] == row or text.lines()[at] == without_year(row, year)
+      }
+    }
+  }
+}

@@ -1,6 +1,6 @@
 // Announces far more than any invitation would hold, to catch work that grows too fast.
 
-import manyplaces { Occurrence, Place, announce, summarize }
+import manyplaces { Occurrence, Place, Wording, announce, summarize }
 import random
 import time { Date }
 import tzdata
@@ -11,6 +11,10 @@ fn announce_all(what: Str, occurrences: [Occurrence], places: [Place]) {
   began = Clock.monotonic()
   text = announce(occurrences, places)
   Console.print("{what}: {text.size} bytes in {Clock.monotonic() - began}")
+
+  resumed = Clock.monotonic()
+  shorter = announce(occurrences, places, Wording { current_year: 2027 })
+  Console.print("  with the current year: {shorter.size} bytes in {Clock.monotonic() - resumed}")
 
   for line in summarize(occurrences, places) {
     stated = line.usual.dates.size + line.exceptions.sum(timing => timing.dates.size)
