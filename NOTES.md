@@ -13,7 +13,7 @@
 7. If my usual call is said to have moved, it's to the nearest session that day, and not to one that's further off.
 8. If I work out my line's monthly pattern on a calendar, and apply its skips and exceptions, I get exactly my occurrences. A second Wednesday is never called the first.
 9. If my dates are, apart from clock changes, three or more in an unbroken monthly pattern, I get one run. A call that a clock change moves comes after `Except`, and never after `Also`. That's promised only if the clock changes move a call by at most 6 hours, and the usual time's dates have a monthly form.
-10. If I give no current year, or one in which none of my dates falls, no year is left out for it.
+10. If I give no current year, every list and run of dates says its years. A year in which none of my dates falls changes nothing.
 11. If every date on my line is in the current year, and they aren't ISO dates, none of them shows a year.
 12. Giving the current year removes years, and changes no other word.
 

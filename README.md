@@ -52,6 +52,13 @@ An occurrence's `end` can be left out. To supply a place's offset changes yourse
 | `dates` | `:day_first` (2 Mar 2027), `:month_first` (Mar 2, 2027), `:iso` (2027-03-02) |
 | `names` | `:short` (Tue 2 Mar), `:full` (Tuesday 2 March) |
 | `zones` | `:abbreviations` (JST), `:offsets` (UTC+9), `:hidden` |
+| `current_year` | None (2 Mar 2027), or a year such as `2027` (2 Mar) |
+
+With a `current_year`, a line whose local dates are all in that year shows no year, unless they're ISO dates. Other years are always printed. The current one stays where its dates could be taken for another year's, as NOTES.md sets out. Given 2027, three different series read:
+
+    Tokyo (JST): Tuesdays from 2 Mar to 20 Apr at 10:00–11:00
+    Tokyo (JST): Tuesdays from 1 Dec 2026 to 26 Jan at 10:00–11:00
+    Tokyo (JST): Tuesdays from 2 Mar 2027 to 25 Apr 2028 at 10:00–11:00
 
 The words are English. For another language or layout, `summarize(occurrences, places)` returns the lines as data. Each `Line` has the positions of its `places`, its `usual` timing and its `exceptions`, and each timing has a `slot` of local times and a list of local `dates`.
 
@@ -77,6 +84,8 @@ Of the lines that `summarize` returns:
 - Unless zones are hidden, each place's label is true of its own zone. It covers the start and the end of every occurrence, and has nothing else.
 - A place's abbreviations have no offsets if, and only if, each is on the short list in labels.stet with the offset that it has here, and no place in the announcement uses it for another at any start or end.
 
+Given the years of a row's dates, the only one that's chosen to be left out is the current year. It always is if the row has no other, and never if the row has a later year, or has another after it. Finding those years, and printing the row without one, is only tested.
+
 Both calls refuse the input that's listed above, and no other. The reason that they give is true of the item that it names. Telling whether two names are the same is only tested, with every kind of space and invisible character.
 
 These proofs are about calls that return. They rely on Stet's `zone`, `time` and `unicode` libraries, which say what a zone's clocks show and which characters can be seen. Some indexes and sums are only checked at run time, where a failure would be a panic.
@@ -84,9 +93,10 @@ These proofs are about calls that return. They rely on Stet's `zone`, `time` and
 ## What's only tested
 The proofs stop where a draft is put into words. So the printing of names, labels, patterns, dates, weekdays, times, offsets and next-day marks is only tested:
 - A separate reader, which knows only the calendar and one place's clock, has to get every occurrence back from the text. It also has to find that place's own zone in its label, and a weekday for every date. That's tried on generated series and zones in generated wordings, and on every zone in the tz database.
+- Given a current year, that reader takes a date with no year to be in the next one that its row prints, or else in the current one. On generated series around New Year, the text also has to differ only by that year, and a line that has no other has to lose it.
 - Every time of day, and every date of five sample years, is compared with what strftime writes. Every set of weekdays, every monthly pattern and step, and every offset of up to a day, is read back.
 
-It's only tested that three or more dates in an unbroken monthly pattern get one run, with the calls that clock changes move after `Except`. Every pattern and step is tried on steady clocks, and generated ones on clocks that change by up to three hours. It doesn't hold if the usual time falls on a day that has no form, such as the 29th.
+It's only tested that three or more dates in an unbroken monthly pattern get one run, with the calls that clock changes move after `Except`. Every pattern and step is tried on steady clocks, and generated ones on clocks that change by up to three hours. It isn't promised if clock changes move a call by more than 6 hours, or if the usual time falls on a day that has no form, such as the 29th.
 
 It's only tested that the abbreviations on the short list have one meaning. The tz database has never had a second meaning for them, and none is among those that the tests know to be doubtful.
 
