@@ -54,7 +54,7 @@ An occurrence's `end` can be left out. To supply a place's offset changes yourse
 | `zones` | `:abbreviations` (JST), `:offsets` (UTC+9), `:hidden` |
 | `current_year` | None (2 Mar 2027), or a year such as `2027` (2 Mar) |
 
-With a `current_year`, a line whose local dates are all in that year shows no year, unless they're ISO dates. Other years are always printed. The current one stays where its dates could be taken for another year's, as NOTES.md sets out. Given 2027, three different series read:
+With a `current_year`, a line that prints only dates in that year shows no year, unless they're ISO dates. A date that a call has moved from counts too. Other years are always printed. A date with no year is in the next year that its row prints, or else in the current one, so some rows keep the current year, as NOTES.md sets out. Given 2027, three different series read:
 
     Tokyo (JST): Tuesdays from 2 Mar to 20 Apr at 10:00–11:00
     Tokyo (JST): Tuesdays from 1 Dec 2026 to 26 Jan at 10:00–11:00
@@ -73,18 +73,23 @@ Of the lines that `summarize` returns:
 - For each place, the usual timing and the exceptions give the start and end of every occurrence exactly, and give nothing else.
 - A time carries its offset if, and only if, the clocks of some place on its line show that time twice, or the event ends at another offset than it starts. The offset is the right one.
 - Each place is listed once. Two places share a line if, and only if, their clocks agree at the start and the end of every occurrence.
-- No exception has more dates than the usual timing, and no slot is split between two timings.
+- No exception has more dates than the usual timing, and all the dates that have the same times are in one timing.
 
-`announce` makes a draft of each of those lines, which holds every date, time and label that it then prints. Of that draft:
+Before `announce` words a line, it makes a draft with every date, time and label that it will print. These are proved of the draft, and the words are only tested:
 - The headline's dates, less those after `Except`, along with the dates and times of the `Except` and `Also` rows, are every occurrence and nothing else. The headline has the line's usual time.
 - That holds with runs read as the calendar has them: their weekdays or days of the month, their steps, their ends and the dates that they skip. A first Wednesday has no Wednesday before it in its month, and a last has none after it. No list gives a date twice, and a run begins and ends on dates that it includes.
 - Under a monthly headline, the dates after `Except` and "moved to" are listed one by one.
-- A date after `Except` is in the headline, and is replaced once. The row is right about how much earlier or later it starts, and about the date that it moves to.
-- If several occurrences could replace such a date, none starts nearer to the usual time than the one that does. That counts all those on the date, and those within 6 hours across midnight.
+- A date after `Except` is in the headline, and is replaced once. The row is right about how much earlier or later it starts by the local clock, and about the date that it moves to.
+- Such a date is replaced by the occurrence that starts nearest to the usual time, of those on that date or within 6 hours across midnight. That may be another series' session, since the package isn't told which call really moved.
 - Unless zones are hidden, each place's label is true of its own zone. It covers the start and the end of every occurrence, and has nothing else.
-- A place's abbreviations have no offsets if, and only if, each is on the short list in labels.stet with the offset that it has here, and no place in the announcement uses it for another at any start or end.
+- A place's abbreviations go without their offsets if, and only if, each has the meaning that the short list in labels.stet gives it, and no place in the announcement uses it for another offset.
 
-Given the years of a row's dates, the only one that's chosen to be left out is the current year. It always is if the row has no other, and never if the row has a later year, or has another after it. Finding those years, and printing the row without one, is only tested.
+One step of leaving out the current year is proved, which is the choice for a single row, given the years of its dates:
+- No other year is left out.
+- The current year goes if the row has no other.
+- It stays if the row has a later year, or prints an earlier one after it.
+
+The rest is only tested: finding those years, printing the row, and keeping the year regardless in ISO dates and in an `Also` row whose headline reaches a later year.
 
 Both calls refuse the input that's listed above, and no other. The reason that they give is true of the item that it names. Telling whether two names are the same is only tested, with every kind of space and invisible character.
 
@@ -98,6 +103,6 @@ The proofs stop where a draft is put into words. So the printing of names, label
 
 It's only tested that three or more dates in an unbroken monthly pattern get one run, with the calls that clock changes move after `Except`. Every pattern and step is tried on steady clocks, and generated ones on clocks that change by up to three hours. It isn't promised if clock changes move a call by more than 6 hours, or if the usual time falls on a day that has no form, such as the 29th.
 
-It's only tested that the abbreviations on the short list have one meaning. The tz database has never had a second meaning for them, and none is among those that the tests know to be doubtful.
+It's only tested that the abbreviations on the short list have one meaning. Stet's copy of the tz database has no second meaning for them in any year, and none is among those that the tests know to be doubtful.
 
 So are the choices that don't change what an announcement means: the order of lines and rows, which time is the usual one in a tie, when dates become a run and which pattern it has, which dates of other times the headline takes in and crosses out, whether a change within 6 hours of the usual time is told as a move across midnight, and which of a zone's names count as abbreviations.
