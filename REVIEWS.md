@@ -45,3 +45,58 @@ These are deliberate, or open to two readings, but they could mislead a reader. 
          Also Tuesdays from 30 Mar to 20 Apr: 17:00–18:00
 
 6. **A blank Braille cell (U+2800) counts as visible.** It's accepted as a whole name, and "Tokyo" with one after it can have another line than "Tokyo". That matters only if the names come from people who aren't trusted.
+
+## 2027-01-09, at 6e93d54
+**Three bugs.** In each, the dates and times still add up to the right occurrences. Calls last an hour, dates are in 2027, and the wording is the default.
+
+### Bugs
+1. **One extra session breaks up a fortnightly series, and a call that a clock change moves becomes an extra.** Take eight calls, every other Tuesday from 2 March at 10:00 in New York, and one more on 23 March at 14:00. London should be told this, as it is without the extra session, apart from the last row:
+
+       London (GMT/BST, UTC+0/+1): every other Tuesday from 2 Mar to 8 Jun 2027 at 15:00–16:00
+         Except Tue 16 Mar 2027: 14:00–15:00, starting 1 hour earlier than usual
+         Also Tue 23 Mar 2027: 18:00–19:00
+
+   NOTES.md says that a run, weekly or monthly, goes on for as long as it can. But this one starts four weeks late, and nothing says that 16 March is the usual call an hour early:
+
+       London (GMT/BST, UTC+0/+1): every other Tuesday from 30 Mar to 8 Jun 2027, plus Tue 2 Mar 2027 at 15:00–16:00
+         Also Tue 16 Mar 2027: 14:00–15:00
+         Also Tue 23 Mar 2027: 18:00–19:00
+
+   It needs no clock change. In Tokyo, every other Tuesday from 5 January to 22 June at 10:00, with 9 March at 17:00, reads "from 5 Jan to 2 Mar 2027 and from 16 Mar to 22 Jun 2027", though no call is missing between them. Of 30,000 unbroken series every 2, 3 or 4 weeks, each with an extra session or a second series, 11% didn't get one run. Both examples read the same before monthly runs were added, so mending them changes words that the last two tickets kept fixed.
+
+2. **A plain weekly series is called monthly when there's a second series on its weekday.** In Tokyo, take six Mondays in a row from 20 September at 10:00, and four calls every 3 weeks from 4 October at 17:00. The headline should be "Mondays from 20 Sep to 25 Oct 2027", as it is without the evening calls. NOTES.md allows a monthly pattern only if it prints no more dates than weekly runs, and this prints five for their two:
+
+       Tokyo (JST): monthly on the second and fourth Mondays from 27 Sep to 25 Oct 2027, plus Mon 20 Sep, Mon 4 Oct and Mon 18 Oct 2027 at 10:00–11:00
+         Also every 3 weeks on Monday from 4 Oct to 6 Dec 2027: 17:00–18:00
+
+   Of 9,900 unbroken weekly series with other sessions beside them, 176 got a monthly headline. It's worse at longer steps. Take Tuesdays every 4 weeks, 13 from 5 January at 10:00 and 12 from 12 January at 17:00. Each is one run by itself, but together they get a pattern that neither has, and two moves that never happened:
+
+       Tokyo (JST): monthly on the last Tuesday from 30 Mar to 27 Jul 2027, plus Tue 5 Jan, Tue 2 Feb, Tue 2 Mar, Tue 22 Jun, Tue 20 Jul, Tue 17 Aug, Tue 14 Sep, Tue 12 Oct, Tue 9 Nov and Tue 7 Dec 2027 at 10:00–11:00
+         Except Tue 29 Jun and Tue 27 Jul 2027: 17:00–18:00, starting 7 hours later than usual
+         Also every 4 weeks on Tuesday from 12 Jan to 16 Nov 2027 (but not 29 Jun and 27 Jul 2027): 17:00–18:00
+
+3. **CAT and WAT go without their offsets, though each has a second meaning.** Take one call on 2 March at 12:00 UTC, told to Lagos and Maputo:
+
+       Lagos (WAT): Tue 2 Mar 2027 at 13:00–14:00
+       Maputo (CAT): Tue 2 Mar 2027 at 14:00–15:00
+
+   The labels should be "(WAT, UTC+1)" and "(CAT, UTC+2)". SPEC.md gives an abbreviation with two meanings its offset, and NOTES.md excepts only one that has never had a second. Git, libcurl and Tcl all read CAT as UTC-10 and WAT as UTC-1. This prints -1000:
+
+       GIT_AUTHOR_DATE="2027-03-02 14:00:00 CAT" git var GIT_AUTHOR_IDENT
+
+   Those meanings are old, so few people would be misled. But SAST has its offset for a meaning from 1943.
+
+### What was tried
+The last review asked whether the text reads back exactly. This one asked whether it's the text that the notes promise, from a separate project that added the package as README.md says.
+- 60,000 unbroken series, each with an extra session or a second series, and 2,080 fortnightly ones with one extra session, told across a clock change. These found bugs 1 and 2.
+- 40,000 mixed series against the code from before each of the last two tickets. With no current year, every word is as before. So is each announcement that has no monthly pattern, and all the lines as data. Reversing or repeating the occurrences didn't change those lines.
+- The choice of monthly pattern for 15,000 sets of dates at one time of day, against a search of every form and step in Python. They differed only on three ties, each settled in a way that the notes allow.
+- `summarize` on 40,000 sets of hand-made zones, with unsorted, simultaneous and back-to-back changes, against a model in Python. The groups, offsets, ties and order all matched.
+- The 22 abbreviations that go bare, against Git, GNU date and Tcl. Only CAT and WAT had another meaning. None of the three knows PKT, WIB, WITA, HKT, AWST, AEST, ACDT or AEDT.
+- By hand: POSIX zones, two-day events across clock changes, and names that differ only in an accent.
+- Size: a year of calls every minute, a year of hourly calls in every zone, 30,000 different times, and names of 3 MB or 200,000 accents. None took 2 seconds. 20,000 calls among 20,000 clock changes a second apart took 18, but no real zone is like that.
+
+### For the owner to decide
+1. **A row has only one pattern, so a series that changes its weekday is half a list.** Thirteen Tuesdays from 5 January and then thirteen Thursdays from 8 April, all at 10:00, read "Tuesdays from 5 Jan to 30 Mar 2027, plus" every Thursday's date. Every other Tuesday and Thursday for six months reads "monthly on the first and third Thursdays", plus 18 dates.
+
+2. **Item 5 of the last review can cost the usual series its run.** Take twelve days in a row from 11 January at 10:00, and eleven Mondays from 18 January at 17:00. The headline is "Mondays from 11 Jan to 29 Mar 2027", plus ten dates, and ten of its twelve Mondays are then crossed out. Should a headline's run have to be mostly at the usual time?
