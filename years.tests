@@ -141,3 +141,17 @@ test "exceptions that began last year go without the current one" {
       Except Tue 29 Dec 2026 and Tue 5 Jan: 11:00–12:00, starting 1 hour later than usual
     """
 }
+
+test "a run that began last year says the year that it ends in" {
+  expect told(tuesdays(57, "2026-12-01"), [tokyo])
+    == "Tokyo (JST): Tuesdays from 1 Dec 2026 to 28 Dec 2027 at 10:00–11:00"
+  expect told(tuesdays(9, "2026-12-01"), [tokyo])
+    == "Tokyo (JST): Tuesdays from 1 Dec 2026 to 26 Jan 2027 at 10:00–11:00"
+}
+
+test "an extra date keeps the current year under last year's run" {
+  expect told(tuesdays(8, "2026-03-03") + calls_on("05-06", "17:00", tokyo), [tokyo]) == """
+    Tokyo (JST): Tuesdays from 3 Mar to 21 Apr 2026 at 10:00–11:00
+      Also Thu 6 May 2027: 17:00–18:00
+    """
+}
