@@ -41,23 +41,27 @@ pub fn read_line(rows: [Text], zone: Zone) -> List<Occurrence> {
   found + usual_dates.map(date => read_slot(date, usual, zone))
 }
 
-// Gives each date that has no year the next one in its row, or the current one if none follows.
-pub fn fill_in_years(row: Str, current_year: Int) -> Text {
-  words = row.split(' ').list()
-  var filled = List<Text>(), year = current_year.zero_pad(4), has_year = false
-  for at, each in reverse words {
-    word = each.trim_chars(ascii_set(",):"))
-    ends_date = at > 0
-      and ((is_day(words[at - 1]) and is_month(word)) or (is_month(words[at - 1]) and is_day(word)))
-    filled.push(
-      if ends_date and not has_year { "{word} {year}{each[word.size..]}" } else { "{each}" }
-    )
-    has_year = word.size == 4 and word.to_u64() is not none
-    if has_year { year = word }
-  }
+// Puts a line's dates in the current year if it shows no year at all. Once a reader has seen a
+// year, they can't tell that a bare date is in another, so such a line has to be read as it stands.
+pub fn fill_in_years(rows: [Text], current_year: Int) -> List<Text> {
+  if rows.any(row => row.words().any(word => is_year(unpunctuated(word)))) { return rows }
+  rows.map(row => {
+    words = row.split(' ').list()
+    filled = List.filled_by(words.size, at => {
+      word = unpunctuated(words[at])
+      previous = words.get(at - 1) else ""
+      ends_date = (is_day(previous) and is_month(word)) or (is_month(previous) and is_day(word))
+      year = if ends_date { " {current_year.zero_pad(4)}" } else { "" }
+      "{word}{year}{words[at][word.size..]}"
+    })
 
-  filled.reversed().join(" ")
+    filled.join(" ")
+  })
 }
+
+fn unpunctuated(word: Str) -> Str { word.trim_chars(ascii_set(",):")) }
+
+fn is_year(word: Str) -> Bool { word.size == 4 and word.to_u64() is not none }
 
 fn is_day(word: Str) -> Bool { word.size <= 2 and word.to_u64() is not none }
 

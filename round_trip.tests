@@ -13,9 +13,12 @@ fn expect_read_back(occurrences: [Occurrence], zones: [Zone], wording: Wording) 
   places =
     List.filled_by(zones.size, at => Place { name: "The branch office <{at}>", zone: zones[at] })
   var told = List<List<Text>>()
-  for text in announce(occurrences, places, Wording { ..wording, title: "" }).lines() {
-    row = wording.current_year.map(year => reader.fill_in_years(text, year)) else "{text}"
+  for row in announce(occurrences, places, Wording { ..wording, title: "" }).lines() {
     if row.starts_with(" ") { told[told.size - 1].push(row) } else { told.push([row]) }
+  }
+
+  if wording.current_year is some(year) {
+    told = told.map(rows => reader.fill_in_years(rows, year))
   }
 
   wanted = Set.of(occurrences)
@@ -353,7 +356,7 @@ fn without_year(text: Str, year: Int) -> Text {
   text.replace(", {year}", "").replace(" {year}", "")
 }
 
-test "the current year is all that goes, and it goes from any line that has no other" (
+test "the current year goes from a line that has no other, and changes no other line" (
   seed: u64,
   style: Wording,
 ) {
@@ -369,15 +372,7 @@ test "the current year is all that goes, and it goes from any line that has no o
 
   for year in 2025..=2029 {
     text = announce(series, [place], Wording { ..wording, current_year: year })
-    if not printed.has(year) or wording.dates is :iso {
-      expect text == plain
-    } else if printed.all(each => each == year) {
-      expect text == without_year(plain, year)
-    } else {
-      expect text.lines().size == plain.lines().size
-      for at, row in plain.lines() {
-        expect text.lines()[at] == row or text.lines()[at] == without_year(row, year)
-      }
-    }
+    has_no_other = printed.all(each => each == year) and wording.dates is not :iso
+    expect text == if has_no_other { without_year(plain, year) } else { plain }
   }
 }
