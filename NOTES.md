@@ -1,7 +1,7 @@
 # Notes
 
 ## Open questions about the spec
-- **Should the current year go where a reader could take its dates for another year's?** We say no, since rule 1 comes first. A date with no year takes the next one that's printed, so "from 2 Mar 2027 to 25 Apr 2028" would become a run of eight weeks in 2028. Such a row keeps all its years. One alternative is to keep every year on any line that has two, which is plainer but spares less. Another is to say "this year", which rule 12 forbids.
+None.
 
 ## Rules that must always hold
 1. If I follow my place's line, I turn up for every occurrence at the right time, I know when it ends, and I never turn up for one that isn't there.
@@ -16,6 +16,7 @@
 10. If I give no current year, every list and run of dates says its years. A year in which none of my dates falls changes nothing.
 11. If every date on my line is in the current year, and they aren't ISO dates, none of them shows a year.
 12. Giving the current year removes years, and changes no other word.
+13. If my line prints dates in two different years, every list and run on it says its years. A line is a headline with its rows.
 
 ## Other rules that a user would notice
 - Places agree when their clocks show the same date and time at the start and the end of every occurrence. So London and Lisbon share a line, and each keeps its own abbreviations.
@@ -49,7 +50,4 @@
 - The commonest time is the usual one even if its dates have no monthly form, as the 29th and the eve of the last day don't. Those dates are then listed, and the rest come after `Also`.
 - Among monthly patterns that tie, the lowest form wins, then the shorter step, and then "last" before "fourth". But a headline first takes the one that leaves out the fewest calls within 6 hours of the usual time, as rule 9 needs.
 - Under a monthly headline, `Except` and "moved to" list their dates one by one.
-- A date with no year is in the next year that its row prints, or in the current year if none follows. A headline is a row, as is each `Except` and `Also`.
-- A row leaves out the current year from all its dates or from none. It keeps it if it prints a later year, or an earlier year after a date in the current one. So "from 1 Dec 2026 to 26 Jan" goes without, and "from 7 Dec 2027 to 4 Jan 2028 (but not 28 Dec 2027)" doesn't.
-- An `Also` row also keeps the current year under a headline that reaches a later one, since nothing else says that its dates come sooner.
 - Names are compared without regard to case, invisible characters, or the kind and number of spaces around their words. Letters that look alike in different alphabets are different. A name that's given twice with the same label is listed once. If a name has a comma, slashes separate it from those beside it.

@@ -54,10 +54,10 @@ An occurrence's `end` can be left out. To supply a place's offset changes yourse
 | `zones` | `:abbreviations` (JST), `:offsets` (UTC+9), `:hidden` |
 | `current_year` | None (2 Mar 2027), or a year such as `2027` (2 Mar) |
 
-With a `current_year`, a line that prints only dates in that year shows no year, unless they're ISO dates. A date that a call has moved from counts too. Other years are always printed. A date with no year is in the next year that its row prints, or else in the current one, so some rows keep the current year, as NOTES.md sets out. Given 2027, three different series read:
+With a `current_year`, a line that prints only dates in that year shows no year, unless they're ISO dates. A line is a headline with its rows, and a date that a call has moved from counts too. Any other line reads as if no current year were given. Given 2027, three different series read:
 
     Tokyo (JST): Tuesdays from 2 Mar to 20 Apr at 10:00–11:00
-    Tokyo (JST): Tuesdays from 1 Dec 2026 to 26 Jan at 10:00–11:00
+    Tokyo (JST): Tuesdays from 1 Dec 2026 to 26 Jan 2027 at 10:00–11:00
     Tokyo (JST): Tuesdays from 2 Mar 2027 to 25 Apr 2028 at 10:00–11:00
 
 The words are English. For another language or layout, `summarize(occurrences, places)` returns the lines as data. Each `Line` has the positions of its `places`, its `usual` timing and its `exceptions`, and each timing has a `slot` of local times and a list of local `dates`.
@@ -84,12 +84,7 @@ Before `announce` words a line, it makes a draft with every date, time and label
 - Unless zones are hidden, each place's label is true of its own zone. It covers the start and the end of every occurrence, and has nothing else.
 - A place's abbreviations go without their offsets if, and only if, each has the meaning that the short list in labels.stet gives it, and no place in the announcement uses it for another offset.
 
-One step of leaving out the current year is proved, which is the choice for a single row, given the years of its dates:
-- No other year is left out.
-- The current year goes if the row has no other.
-- It stays if the row has a later year, or prints an earlier one after it.
-
-The rest is only tested: finding those years, printing the row, and keeping the year regardless in ISO dates and in an `Also` row whose headline reaches a later year.
+The current year is chosen to be left off a line if, and only if, every call on the line and every date that it crosses out is in that year. No other year is ever chosen. Printing the dates that way, and keeping the year regardless in ISO dates, is only tested.
 
 Both calls refuse the input that's listed above, and no other. The reason that they give is true of the item that it names. Telling whether two names are the same is only tested, with every kind of space and invisible character.
 
@@ -98,7 +93,7 @@ These proofs are about calls that return. They rely on Stet's `zone`, `time` and
 ## What's only tested
 The proofs stop where a draft is put into words. So the printing of names, labels, patterns, dates, weekdays, times, offsets and next-day marks is only tested:
 - A separate reader, which knows only the calendar and one place's clock, has to get every occurrence back from the text. It also has to find that place's own zone in its label, and a weekday for every date. That's tried on generated series and zones in generated wordings, and on every zone in the tz database.
-- Given a current year, that reader takes a date with no year to be in the next one that its row prints, or else in the current one. On generated series around New Year, the text also has to differ only by that year, and a line that has no other has to lose it.
+- Given a current year, that reader only supplies it to a line that shows no year at all. On generated series around New Year, a line that has no other year has to lose just that one, and any other line has to stay word for word.
 - Every time of day, and every date of five sample years, is compared with what strftime writes. Every set of weekdays, every monthly pattern and step, and every offset of up to a day, is read back.
 
 It's only tested that three or more dates in an unbroken monthly pattern get one run, with the calls that clock changes move after `Except`. Every pattern and step is tried on steady clocks, and generated ones on clocks that change by up to three hours. It isn't promised if clock changes move a call by more than 6 hours, or if the usual time falls on a day that has no form, such as the 29th.

@@ -161,11 +161,6 @@ pub fn Schedule.length(self) -> Int {
 
 pub fn Schedule.dates_printed(self) -> Int { @runs.sum(run => 2 + run.skipped.size) + @others.size }
 
-// Returns those dates, in the order that they're printed.
-pub fn Schedule.printed_days(self) -> List<DayNumber> {
-  @runs.flat_map(run => [run.first, run.last] + run.skipped) + @others
-}
-
 fn likely_rhythms(days: [DayNumber]) -> List<Rhythm> {
   claim every rhythm in result { rhythm.is_sayable() }
 

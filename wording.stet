@@ -46,12 +46,9 @@ internal fn Wording.page(self, take lines: List<Text>) -> Text {
 
 // Returns the row that follows a line's places, and then an indented row for each exception.
 internal fn Wording.times(self, outline: Outline) -> Text {
-  omitted = years.omitted_from_headline(outline.headline, @current_year)
+  omitted = years.omitted_from(outline, @current_year)
   var text = "{@schedule(outline.headline, omitted)} at {@slot(outline.usual)}"
-  for at, year in years.omitted_from_departures(outline, @current_year) {
-    text.add("\n  {@departure(outline.departures[at], year)}")
-  }
-
+  for departure in outline.departures { text.add("\n  {@departure(departure, omitted)}") }
   text
 }
 

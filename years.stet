@@ -1,56 +1,43 @@
-// Decides which rows go without the current year. A reader gives a date with no year the next one
-// that's printed, so "2 Mar 2027 to 25 Apr 2028" has to keep both.
+// Decides which lines go without the current year. Beside a year that's printed, a date with none
+// would seem to be in that one, as in "from 1 Dec 2026 to 28 Dec".
 
-import time { Date }
+import time { Date, DayNumber }
 import ./outlines { Outline }
 import ./schedules { Schedule }
 
-// Returns the year that a headline leaves out, if there is one.
-pub fn omitted_from_headline(headline: Schedule, current_year: Int?) -> Int? {
-  current = try current_year
-  omitted_from_row(years_of(headline), current)
-}
+// Returns the year that a line leaves out, if there is one.
+pub fn omitted_from(outline: Outline, current_year: Int?) -> Int? {
+  claim result is none or result == current_year
 
-// Returns the same for each of the rows under it.
-pub fn omitted_from_departures(outline: Outline, current_year: Int?) -> List<Int?> {
-  claim result.size == outline.departures.size
-
-  current = current_year else return List<Int?>.filled(outline.departures.size, none)
-  reaches_later_year = years_of(outline.headline).any(year => year > current)
-  outline.departures.map(departure => match departure.replaced {
-    some(replaced) => {
-      moved_to = if replaced.shift.days_later == 0 {
-        List<Int>()
-      } else {
-        years_of(departure.dates)
-      }
-
-      omitted_from_row(years_of(replaced.dates) + moved_to, current)
-    }
-
-    // Under next year's dates, "Also Thu 6 May" would look like one more of them.
-    none if reaches_later_year => none
-    none => omitted_from_row(years_of(departure.dates), current)
-  })
-}
-
-// `years` has the year of each date in the row, in the order that they're printed.
-fn omitted_from_row(years: [Int], current: Int) -> Int? {
-  // No other year is left out, and a row that has no other always goes without this one.
-  claim result is none or result == current
-  claim if years.all(year => year == current) { result == current }
-
-  // A date that loses its year can't take a wrong one from further on, or pass for a later year's.
-  claim every at, year in years {
-    if result == year {
-      (every next in years[at..] { next == year }) and every other in years { other <= year }
+  // It goes if, and only if, it's the year of every call and of every date that's crossed out.
+  claim if current_year is some(year) and outline.is_tidy() {
+    (result == year) == every day: DayNumber {
+      if mentions(outline, day) { year_of(day) == year }
     }
   }
 
-  from = years.find_where(year => year >= current) else years.size
-  if years[from..].all(year => year == current) { current } else { none }
+  current = try current_year
+  is_only_year = is_within(outline.headline, current)
+    and outline.departures.all(departure => is_within(departure.dates, current))
+  if is_only_year { current } else { none }
 }
 
-fn years_of(schedule: Schedule) -> List<Int> {
-  schedule.printed_days().map(day => Int(Date.from_day_number(day).year))
+fn is_within(schedule: Schedule, year: Int) -> Bool {
+  claim if schedule.is_tidy() {
+    result == every day: DayNumber {
+      if schedule.has(day) { year_of(day) == year }
+    }
+  }
+
+  schedule.runs.all(run => year_of(run.first) == year and year_of(run.last) == year)
+    and schedule.others.all(day => year_of(day) == year)
+}
+
+fn year_of(day: DayNumber) -> Int { Date.from_day_number(day).year }
+
+// The claims are written in terms of these definitions, which are never compiled.
+
+spec fn mentions(outline: Outline, day: DayNumber) -> Bool {
+  outline.headline.has(day)
+    or any each in outline.departures { each.dates.has(day) or each.crosses_out(day) }
 }

@@ -99,9 +99,7 @@ test "two series that only differ in a year aren't told alike" {
     != told(tuesdays(1, "2038-03-02") + last, [tokyo])
 }
 
-test "a run that began last year goes without the current one, unless last year's follows it" {
-  expect told(tuesdays(9, "2026-12-01"), [tokyo])
-    == "Tokyo (JST): Tuesdays from 1 Dec 2026 to 26 Jan at 10:00–11:00"
+test "a run keeps the current year if an extra date is in last year" {
   expect told(tuesdays(4, "2027-01-05") + [lasting(1h, "2026-12-03 01:00")], [tokyo])
     == "Tokyo (JST): Tuesdays from 5 Jan to 26 Jan 2027, plus Thu 3 Dec 2026 at 10:00–11:00"
 }
@@ -121,24 +119,24 @@ test "an extra date keeps the current year after next year's run" {
     """
 }
 
-test "an exception goes without the current year, unless it moves into the next" {
+test "an exception keeps the current year under a run that goes on into the next" {
   var series = calls(8, "0 23 * * fri", "UTC", "2027-12-03")
   series[1] = lasting(1h, "2027-12-10 22:00")
   series[4] = lasting(1h, "2028-01-01 00:00")
   expect told(series, ["UTC"]) == """
     UTC (UTC): Fridays from 3 Dec 2027 to 21 Jan 2028 at 23:00–00:00 (ends the next day)
-      Except Fri 10 Dec: 22:00–23:00, starting 1 hour earlier than usual
+      Except Fri 10 Dec 2027: 22:00–23:00, starting 1 hour earlier than usual
       Except Fri 31 Dec 2027: moved to Sat 1 Jan 2028 at 00:00–01:00, starting 1 hour later than usual
     """
 }
 
-test "exceptions that began last year go without the current one" {
+test "exceptions that began last year keep the current one" {
   var series = tuesdays(9, "2026-12-01")
   series[4] = lasting(1h, "2026-12-29 02:00")
   series[5] = lasting(1h, "2027-01-05 02:00")
   expect told(series, [tokyo]) == """
-    Tokyo (JST): Tuesdays from 1 Dec 2026 to 26 Jan at 10:00–11:00
-      Except Tue 29 Dec 2026 and Tue 5 Jan: 11:00–12:00, starting 1 hour later than usual
+    Tokyo (JST): Tuesdays from 1 Dec 2026 to 26 Jan 2027 at 10:00–11:00
+      Except Tue 29 Dec 2026 and Tue 5 Jan 2027: 11:00–12:00, starting 1 hour later than usual
     """
 }
 
@@ -153,5 +151,18 @@ test "an extra date keeps the current year under last year's run" {
   expect told(tuesdays(8, "2026-03-03") + calls_on("05-06", "17:00", tokyo), [tokyo]) == """
     Tokyo (JST): Tuesdays from 3 Mar to 21 Apr 2026 at 10:00–11:00
       Also Thu 6 May 2027: 17:00–18:00
+    """
+}
+
+test "a headline keeps the current year if only a row under it has another" {
+  var series = calls(4, "0 23 * * fri", "UTC", "2027-12-10")
+  series[3] = lasting(1h, "2028-01-01 00:00")
+  expect told(series, ["UTC"]) == """
+    UTC (UTC): Fridays from 10 Dec to 31 Dec 2027 at 23:00–00:00 (ends the next day)
+      Except Fri 31 Dec 2027: moved to Sat 1 Jan 2028 at 00:00–01:00, starting 1 hour later than usual
+    """
+  expect told(tuesdays(8, "2027-03-02") + [lasting(1h, "2028-05-04 08:00")], [tokyo]) == """
+    Tokyo (JST): Tuesdays from 2 Mar to 20 Apr 2027 at 10:00–11:00
+      Also Thu 4 May 2028: 17:00–18:00
     """
 }
