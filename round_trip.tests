@@ -376,3 +376,42 @@ test "the current year goes from a line that has no other, and changes no other 
     expect text == if has_no_other { without_year(plain, year) } else { plain }
   }
 }
+
+fn rows_for(series: [Occurrence], zone: Zone) -> List<Text> {
+  expect_read_back(series, [zone], Wording {})
+  announce(series, [Place { name: "Here", zone }], Wording { zones: :hidden })
+    .lines()
+    .map(row => "{row}")
+}
+
+fn days_after(date: Date, days: Int) -> Date { date.plus_days(days) else panic("in range") }
+
+// Its clocks are an hour ahead on just this date.
+fn ahead_on(date: Date) -> Zone {
+  (level, ahead) = (Offset { seconds: 0, name: "" }, Offset { seconds: 3600, name: "" })
+  Zone.from_changes(level, [(date.start_of_day(), ahead), (date.start_of_day() + 22h, level)])
+}
+
+test "an extra date between the steps of a run every few weeks adds itself, and nothing else" (
+  seed: u64,
+) {
+  set_time_limit(120s)
+  var rng = random.new(seed)
+  for weeks in 2..=6 {
+    first = days_after(day("2027-01-01"), rng.below(365))
+    dates = List.filled_by(6 + rng.below(9), at => days_after(first, 7 * weeks * at))
+    home = ahead_on(dates[1 + rng.below(dates.size - 2)])
+    series = calls_at(12h, dates)
+    [headline, moved] = rows_for(series, home) else panic("one call is moved")
+
+    days_later = 7 * (1 + rng.below(weeks - 1)) + pick(edit rng, [0, 0, 0, -3, 1])
+    extra = days_after(dates[rng.below(dates.size - 1)], days_later)
+    named = zone.format("%a %-d %b %Y", extra.start_of_day())
+    expect rows_for(series + calls_at(12h, [extra]), home)
+      == [headline.replace(" at ", ", plus {named} at "), moved]
+    for hour in [14, 20] {
+      expect rows_for(series + calls_at(1h * hour, [extra]), home)
+        == [headline, moved, "  Also {named}: {hour}:00–{hour + 1}:00"]
+    }
+  }
+}
