@@ -36,6 +36,8 @@ None.
 - "1 hour earlier than usual" compares what the local clock shows. It doesn't say whose clocks changed, or whether the organizer moved the call.
 - Dates become a run ("Tuesdays from … to …") only if that's shorter than listing them. A run skips at most two dates in a row.
 - A run, weekly or monthly, goes on for as long as it can. So the 15th of January, February, March and June is four listed dates, and not a run "plus" one.
+- A run every 2 or more weeks goes on past an extra date between its steps. The extra comes after "plus" if it's at the usual time, and otherwise after `Also`. The dates after `Except` and "moved to" aren't searched for such a run.
+- If a run with an extra date is no shorter than one with a skipped date, the skip is used. So four Tuesdays out of five are weekly, "but not" one.
 - A monthly run begins "monthly on", "every other month on" or "every N months on", for N from 3 to 6. Then comes one of five forms, whose words no preference changes:
   1. "the last Friday", or the first, second, third or fourth.
   2. "the first and third Fridays", or the second and fourth.

@@ -48,6 +48,13 @@ pub fn best(
   ranked.min_by(((rank, _)) => rank)?.1
 }
 
+// Returns the days that are in the months between its steps.
+pub fn Choice.between_steps(self, days: [DayNumber]) -> Set<DayNumber> {
+  Set.of(days.filter(day => not @meets_in(@month_day.month_of(day))))
+}
+
+fn Choice.meets_in(self, month: Int) -> Bool { @phase is none or @phase == month % @step }
+
 // It stops as soon as it knows, so that a long daily or weekly series costs next to nothing.
 fn misses_more_than(limit: Int, month_day: MonthDay, days: Set<DayNumber>) -> Bool {
   var misses = 0
@@ -87,7 +94,7 @@ fn beats_of(
 
 // Counts the runs that `schedules.fit` would make, apart from those that have no needed day.
 fn Choice.tally(self, all_beats: [Beat]) -> Tally {
-  beats = all_beats.filter(beat => @phase is none or @phase == beat.month % @step)
+  beats = all_beats.filter(beat => @meets_in(beat.month))
   var total = Tally {}, from = 0, skipped = 0
   for at, beat in beats {
     if beats.get(at + 1) is some(next) and @skips_between(beat, next) is some(skips) {

@@ -197,10 +197,12 @@ fn replacement(slot: Slot, days: [DayNumber], shift: Shift, one_by_one: Bool) ->
   Departure { slot, dates, replaced: Replaced { dates: crossed_out, shift } }
 }
 
+// These are all dates of the headline, so if some are evenly spaced with others between them,
+// that's chance.
 fn row_dates(days: [DayNumber], one_by_one: Bool) -> Schedule {
   proved require is_ascending(days)
 
-  if one_by_one { schedules.list(days) } else { schedules.describe(days) }
+  if one_by_one { schedules.list(days) } else { schedules.describe(days, may_have_extras: false) }
 }
 
 fn addition(slot: Slot, days: [DayNumber]) -> Departure {
@@ -237,9 +239,9 @@ fn choose_headline(line: Line, usual_days: Set<DayNumber>) -> Schedule {
 
   weekdays = Set.of(usual_days.map(day => weekday(day)))
   days = merge(replaceable, usual_days)
-  wide = schedules.describe_weekly(days).trimmed_to(usual_days)
-  narrow =
-    schedules.describe_weekly(days.filter(day => weekdays.has(weekday(day)))).trimmed_to(usual_days)
+  wide = schedules.describe_weekly(days, usual_days).trimmed_to(usual_days)
+  on_usual_weekdays = days.filter(day => weekdays.has(weekday(day)))
+  narrow = schedules.describe_weekly(on_usual_weekdays, usual_days).trimmed_to(usual_days)
   weekly = if narrow.length() < wide.length() { narrow } else { wide }
 
   // Of two monthly patterns, the better may be the one with the calls that clock changes moved.

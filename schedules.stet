@@ -2,6 +2,7 @@
 
 import time { Date, DayNumber }
 import ./choices
+import ./extras
 import ./months { MonthDay }
 
 // From 1 for Monday to 7 for Sunday.
@@ -32,20 +33,50 @@ pub fn weekday(day: Int) -> Weekday {
   (day.floor_mod(7) + 3) % 7 + 1
 }
 
-// Returns the shortest schedule that it can find for these days.
-pub fn describe(days: [DayNumber]) -> Schedule {
+// Returns the shortest schedule that it can find for these days. If they may have extras, a run
+// every few weeks goes on past a day between its steps.
+pub fn describe(days: [DayNumber], may_have_extras: Bool = true) -> Schedule {
   proved require is_ascending(days)
 
   claim result.has_exactly(days) and result.is_tidy()
   claim if days.size > 0 { not result.is_empty() }
 
-  weekly = describe_weekly(days)
-  monthly = best_monthly(days, Set.of(days), Set(), weekly.dates_printed()) else return weekly
+  needed = Set.of(days)
+  weekly = if may_have_extras { describe_weekly(days, needed) } else { best_fit(days) }
+  monthly = best_monthly(days, needed, Set(), weekly.dates_printed()) else return weekly
   if weekly.gives_way(monthly.dates_printed() - weekly.dates_printed()) { monthly } else { weekly }
 }
 
-// Does the same without monthly runs.
-pub fn describe_weekly(days: [DayNumber]) -> Schedule {
+// Does the same without monthly runs. In a tie, it favors the one that gives the needed days best.
+pub fn describe_weekly(days: [DayNumber], needed: Set<DayNumber>) -> Schedule {
+  proved require is_ascending(days)
+
+  claim result.has_exactly(days) and result.is_tidy()
+  claim if days.size > 0 { not result.is_empty() }
+
+  var best = best_fit(days)
+  if best.is_unbroken() { return best }
+
+  for rhythm in extras.likely_rhythms(days) {
+    passed_over = extras.between_steps(days, rhythm, needed)
+    if passed_over.is_empty() { continue }
+
+    // A run goes on for as long as it can, even where ending it would be shorter.
+    schedule = fit(days, rhythm, passed_over)
+    if rhythm == best.rhythm or schedule.rank(needed) < best.rank(needed) { best = schedule }
+  }
+
+  best
+}
+
+fn Schedule.rank(self, needed: Set<DayNumber>) -> (Int, Int) {
+  proved require @is_tidy()
+
+  (@length(), @trimmed_to(needed).length())
+}
+
+// Returns the shortest weekly schedule that takes no day for an extra.
+fn best_fit(days: [DayNumber]) -> Schedule {
   proved require is_ascending(days)
 
   claim result.has_exactly(days) and result.is_tidy()
@@ -83,7 +114,7 @@ pub fn best_monthly(
 
   choice = try choices.best(days, needed, wanted, limit)
   rhythm = Rhythm { pattern: :monthly(choice.month_day), step: choice.step }
-  fit(days, rhythm, choice.phase).trimmed_to(needed)
+  fit(days, rhythm, choice.between_steps(days)).trimmed_to(needed)
 }
 
 // Keeps the needed days, and the others that share a run with them. Naming any other would only
@@ -152,6 +183,11 @@ pub fn Schedule.days(self) -> List<DayNumber> {
 
 pub fn Schedule.is_monthly(self) -> Bool { @rhythm.pattern is :monthly(_) and not @runs.is_empty() }
 
+// Whether it's one run, with no "but not" or "plus".
+pub fn Schedule.is_unbroken(self) -> Bool {
+  @runs is [run] and run.skipped.is_empty() and @others.is_empty()
+}
+
 // Roughly how many things a reader has to take in.
 pub fn Schedule.length(self) -> Int {
   if @runs.is_empty() or @rhythm == daily { return @dates_printed() }
@@ -170,15 +206,19 @@ fn likely_rhythms(days: [DayNumber]) -> List<Rhythm> {
     rhythms.push(Rhythm { pattern: :weekly(weekdays[..count].sorted()), step: 1 })
   }
 
-  gaps = List.filled_by(max(days.size - 1, 0), at => days[at + 1] - days[at])
-  if commonest_first(gaps).first() is some(step) and step > 7 and step % 7 == 0 {
+  if commonest_first(gaps(days, 1)).first() is some(step) and step > 7 and step % 7 == 0 {
     rhythms.push(Rhythm { pattern: :weekly([weekdays[0]]), step })
   }
 
   rhythms
 }
 
-fn commonest_first<T: Key + Copy + Owned>(items: [T]) -> List<T> {
+// Returns how far it is from each day to the one that's this many further on.
+pub fn gaps(days: [DayNumber], apart: Size) -> List<Int> {
+  List.filled_by(max(days.size - apart, 0), at => days[at + apart] - days[at])
+}
+
+pub fn commonest_first<T: Key + Copy + Owned>(items: [T]) -> List<T> {
   claim every i in 0..result.size {
     every j in 0..i { result[j] != result[i] }
   }
@@ -188,16 +228,15 @@ fn commonest_first<T: Key + Copy + Owned>(items: [T]) -> List<T> {
   counts.entry_list().sorted_by(entry => -entry.value).map(entry => entry.key)
 }
 
-// With a phase, runs only take the days whose position leaves that remainder when divided by the
-// step.
-pub fn fit(days: [DayNumber], rhythm: Rhythm, phase: Int? = none) -> Schedule {
+// Any days that are passed over are listed, and don't end a run.
+pub fn fit(days: [DayNumber], rhythm: Rhythm, passed_over: Set<DayNumber> = Set()) -> Schedule {
   proved require is_ascending(days) and rhythm.is_sayable()
 
   claim result.has_exactly(days) and result.is_tidy()
 
   var schedule = Schedule { rhythm }
-  schedule.others = days.filter(day => not rhythm.admits(day, phase))
-  candidates = days.filter(day => rhythm.admits(day, phase))
+  schedule.others = days.filter(day => not rhythm.admits(day, passed_over))
+  candidates = days.filter(day => rhythm.admits(day, passed_over))
 
   var from = 0
   while from < candidates.size {
@@ -237,8 +276,8 @@ pub fn fit(days: [DayNumber], rhythm: Rhythm, phase: Int? = none) -> Schedule {
 // Whether a run of this many days prints fewer dates than a list of them.
 pub fn is_worth_a_run(count: Int, skipped: Int) -> Bool { 2 + skipped < count }
 
-fn Rhythm.admits(self, day: DayNumber, phase: Int?) -> Bool {
-  @pattern.has(day) and (phase is none or phase == @pattern.position(day) % @step)
+fn Rhythm.admits(self, day: DayNumber, passed_over: Set<DayNumber>) -> Bool {
+  @pattern.has(day) and not passed_over.has(day)
 }
 
 // Returns the longest run that these days begin with, and how many of them it has.

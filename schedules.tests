@@ -53,3 +53,15 @@ test "a schedule has exactly the days that it describes" (gaps: List<u8>, stride
   found = schedule.runs.flat_map(each => schedule.rhythm.days_of(each)) + schedule.others
   expect found.sorted() == days
 }
+
+test "a run goes on past extra dates, a skipped step and a slip" {
+  fortnightly = Rhythm { pattern: :weekly([2]), step: 14 }
+  expect describe(march([2, 16, 30, 37, 58]))
+    == Schedule { rhythm: fortnightly, runs: [run(2, 58, [44])], others: march([37]) }
+  expect describe(march([2, 9, 16, 30, 44, 65, 79, 86, 93, 107]))
+    == Schedule { rhythm: fortnightly, runs: [run(2, 44), run(65, 107)], others: march([9, 86]) }
+}
+
+test "a weekly series that skips one week isn't a fortnightly one with an extra" {
+  expect describe(march([2, 16, 23, 30])) == Schedule { rhythm: tuesdays, runs: [run(2, 30, [9])] }
+}

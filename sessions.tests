@@ -37,3 +37,30 @@ test "a fortnightly run goes on past an extra date at the usual time" {
   expect told(every_few(14, 13, "01-05", "10:00") + calls_on("03-09", "10:00", tokyo))
     == "Tokyo (JST): every other Tuesday from 5 Jan to 22 Jun 2027, plus Tue 9 Mar 2027 at 10:00–11:00"
 }
+
+test "three calls keep their run if an extra one splits a step" {
+  series = every_few(14, 3, "03-02", "10:00", new_york) + calls_on("03-23", "14:00", new_york)
+  expect told(series, ["Europe/London"]) == """
+    London (GMT/BST, UTC+0/+1): every other Tuesday from 2 Mar to 30 Mar 2027 at 15:00–16:00
+      Except Tue 16 Mar 2027: 14:00–15:00, starting 1 hour earlier than usual
+      Also Tue 23 Mar 2027: 18:00–19:00
+    """
+  expect told(every_few(21, 3, "03-02", "10:00") + calls_on("03-11", "10:00", tokyo))
+    == "Tokyo (JST): every 3 weeks on Tuesday from 2 Mar to 13 Apr 2027, plus Thu 11 Mar 2027 at 10:00–11:00"
+}
+
+test "a second series goes on past an extra date too" {
+  evenings = every_few(14, 6, "01-07", "17:00") + calls_on("02-11", "17:00", tokyo)
+  expect told(every_few(7, 12, "01-05", "10:00") + evenings) == """
+    Tokyo (JST): Tuesdays from 5 Jan to 23 Mar 2027 at 10:00–11:00
+      Also every other Thursday from 7 Jan to 18 Mar 2027, plus Thu 11 Feb 2027: 17:00–18:00
+    """
+}
+
+test "the dates after Except aren't told as a run with extras" {
+  usual = calls_on("01-12 01-19 01-26 02-16 02-23 03-02 03-09", "10:00", tokyo)
+  expect told(usual + calls_on("01-05 02-02 02-09 03-16 03-23", "11:00", tokyo)) == """
+    Tokyo (JST): Tuesdays from 5 Jan to 23 Mar 2027 at 10:00–11:00
+      Except Tue 5 Jan, Tue 2 Feb, Tue 9 Feb, Tue 16 Mar and Tue 23 Mar 2027: 11:00–12:00, starting 1 hour later than usual
+    """
+}
