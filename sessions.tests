@@ -64,3 +64,22 @@ test "the dates after Except aren't told as a run with extras" {
       Except Tue 5 Jan, Tue 2 Feb, Tue 9 Feb, Tue 16 Mar and Tue 23 Mar 2027: 11:00–12:00, starting 1 hour later than usual
     """
 }
+
+test "a weekly series isn't called monthly because another shares its weekday" {
+  mornings = every_few(7, 6, "09-20", "10:00")
+  expect told(mornings + every_few(21, 4, "10-04", "17:00")) == """
+    Tokyo (JST): Mondays from 20 Sep to 25 Oct 2027 at 10:00–11:00
+      Also every 3 weeks on Monday from 4 Oct to 6 Dec 2027: 17:00–18:00
+    """
+  expect told(mornings + every_few(21, 4, "10-04", "14:00")) == """
+    Tokyo (JST): Mondays from 20 Sep to 25 Oct 2027 at 10:00–11:00
+      Also every 3 weeks on Monday from 4 Oct to 6 Dec 2027: 14:00–15:00
+    """
+}
+
+test "a daily series keeps its run beside a longer weekly one" {
+  expect told(every_few(1, 12, "01-11", "10:00") + every_few(7, 11, "01-18", "14:00")) == """
+    Tokyo (JST): daily from Mon 11 Jan to Fri 22 Jan 2027 at 10:00–11:00
+      Also Mondays from 18 Jan to 29 Mar 2027: 14:00–15:00
+    """
+}
