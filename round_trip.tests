@@ -415,3 +415,77 @@ test "an extra date between the steps of a run every few weeks adds itself, and 
     }
   }
 }
+
+// Returns dates in a row that are daily, on set weekdays, every few weeks or monthly.
+fn regular_dates(edit rng: Rng, from: Date, count: Size) -> List<Date> {
+  match rng.below(6) {
+    0 => List.filled_by(count, at => days_after(from, at))
+    1 | 2 => {
+      var meets_on: List<Int> = [from.weekday()]
+      for _ in 0..pick(edit rng, [0, 0, 1, 2, 5]) { meets_on.push(1 + rng.below(7)) }
+      from.through(days_after(from, 7 * count))
+        .filter(date => meets_on.has(date.weekday()))
+        .first_items(count)
+    }
+    3 | 4 => {
+      weeks = pick(edit rng, [2, 2, 3, 4, 5, 13])
+      List.filled_by(count, at => days_after(from, 7 * weeks * at))
+    }
+    else => {
+      days = ["first Monday", "last Monday", "second and fourth Mondays", "15th"][rng.below(4)]
+      step = pick(edit rng, [1, 1, 2, 3])
+      List
+        .filled_by(count, at => from.year_month().plus_months(at * step) else panic("in range"))
+        .flat_map(page => reader.dates_on_page(days, page))
+        .first_items(count)
+    }
+  }
+}
+
+// A regular series at this hour, with a stretch of its calls moved by one of these many hours.
+fn regular_series(edit rng: Rng, hour: Int, moves: [Int]) -> List<Occurrence> {
+  monday = days_after(day("2027-01-04"), 7 * rng.below(52))
+  dates = regular_dates(edit rng, monday, pick(edit rng, [3, 4, 5, 6, 8, 13]))
+  from = rng.below(dates.size)
+  to = min(from + rng.below(4), dates.size)
+  calls_at(1h * hour, dates[..from] + dates[to..])
+    + calls_at(1h * (hour + pick(edit rng, moves)), dates[from..to])
+}
+
+// Up to three single sessions or series, often on the weekday of one of these calls.
+fn sessions_beside(edit rng: Rng, series: [Occurrence], hours_later: [Int]) -> List<Occurrence> {
+  var sessions = List<Occurrence>()
+  for _ in 0..=rng.below(3) {
+    call = series[rng.below(series.size)].start
+    from = days_after(time.date(call), pick(edit rng, [-14, -7, 0, 1, 3, 7, 7, 14, 21]))
+    dates = regular_dates(edit rng, from, pick(edit rng, [1, 1, 2, 3, 4, 6, 11]))
+    at = call - time.date(call).start_of_day() + 1h * pick(edit rng, hours_later)
+    sessions.append(calls_at(at, dates))
+  }
+
+  sessions
+}
+
+const steady = Zone.from_changes(Offset { seconds: 0, name: "" }, [])
+
+fn usual_timing(series: [Occurrence]) -> manyplaces.Timing {
+  manyplaces.summarize(series, [Place { name: "Here", zone: steady }])[0].usual
+}
+
+fn is_one_run(headline: Str) -> Bool {
+  headline.count(" from ") == 1 and not headline.contains("plus")
+}
+
+fn is_unbroken(headline: Str) -> Bool { is_one_run(headline) and not headline.contains("but not") }
+
+test "sessions at other times never cost an unbroken series its run" (seed: u64) {
+  set_time_limit(120s)
+  var rng = random.new(seed)
+  for _ in 0..20 {
+    series = regular_series(edit rng, pick(edit rng, [0, 10, 23]), [1, -1, 2, 7])
+    all = series + sessions_beside(edit rng, series, [1, -3, 4, 7, 12])
+    usual = usual_timing(series)
+    if usual.dates.size < 3 or usual_timing(all) != usual { continue }
+    if is_unbroken(rows_for(series, steady)[0]) { expect is_one_run(rows_for(all, steady)[0]) }
+  }
+}
