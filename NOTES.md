@@ -17,6 +17,7 @@ None.
 11. If every date on my line is in the current year, and they aren't ISO dates, none of them shows a year.
 12. Giving the current year removes years, and changes no other word.
 13. If my line prints dates in two different years, every list and run on it says its years. A line is a headline with its rows.
+14. If my series is one unbroken run by itself, with three or more calls at the usual time, sessions at other times never cost it that run. An unbroken run has no "but not" or "plus". Beside them, my headline is still one run with no "plus".
 
 ## Other rules that a user would notice
 - Places agree when their clocks show the same date and time at the start and the end of every occurrence. So London and Lisbon share a line, and each keeps its own abbreviations.
@@ -38,6 +39,8 @@ None.
 - A run, weekly or monthly, goes on for as long as it can. So the 15th of January, February, March and June is four listed dates, and not a run "plus" one.
 - A run every 2 or more weeks goes on past an extra date between its steps. The extra comes after "plus" if it's at the usual time, and otherwise after `Also`. The dates after `Except` and "moved to" aren't searched for such a run.
 - If a run with an extra date is no shorter than one with a skipped date, the skip is used. So four Tuesdays out of five are weekly, "but not" one.
+- Under rule 14, the run may go on beyond the series' ends to take in other sessions as calls that moved, since a series with a break and a clock change looks just the same. To reach them it may skip two dates, or as many as it takes in.
+- If the usual dates are in several unbroken runs, and the shortest headline is none of them, the one with the most calls within 6 hours of the usual time is used. That holds even if they line up by chance, as a fortnightly series and an extra date at its time can with a monthly pattern.
 - A monthly run begins "monthly on", "every other month on" or "every N months on", for N from 3 to 6. Then comes one of five forms, whose words no preference changes:
   1. "the last Friday", or the first, second, third or fourth.
   2. "the first and third Fridays", or the second and fourth.
@@ -46,7 +49,7 @@ None.
   5. The day before form 1 or 2, as in "the Tuesday before the first Wednesday".
 - An extra date on a monthly pattern's day, in a month between its steps, comes after "plus" if that's shorter than ending the run there.
 - In forms 4 and 5, months are counted by the weekday that's named second, starting with the run's first date.
-- A headline or a row uses a monthly pattern, in its line's own dates, if that prints fewer dates than weekly runs or a list. If it prints as many, it only replaces "every 4 weeks" or a longer step.
+- Rule 14 comes before the choice of pattern. Otherwise a headline or a row uses a monthly pattern, in its line's own dates, if that prints fewer dates than weekly runs or a list. If it prints as many, it only replaces "every 4 weeks" or a longer step.
 - If two headlines take in different dates, the monthly one is used if it prints fewer, and leaves no call within 6 hours of the usual time to `Also` that the other takes in. Otherwise each is also charged for the dates that it leaves to `Also` and the other takes in. Monthly runs that lack most of the usual dates get no such credit.
 - Calls on the first Tuesday at one time and the third at another are one series if the times are within 6 hours, and otherwise two.
 - The commonest time is the usual one even if its dates have no monthly form, as the 29th and the eve of the last day don't. Those dates are then listed, and the rest come after `Also`.

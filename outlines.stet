@@ -7,6 +7,7 @@ import ./clocks { Slot, states_to_all }
 import ./input { Occurrence }
 import ./lines { Line, Timing }
 import ./schedules { Schedule, is_ascending, weekday }
+import ./unbroken
 
 // How an exception's start compares with the usual one that it replaces. `days_later` is 1 or -1 if
 // the difference takes it across midnight.
@@ -217,8 +218,6 @@ fn addition(slot: Slot, days: [DayNumber]) -> Departure {
   Departure { slot, dates: schedules.describe(days), replaced: none }
 }
 
-// Exceptions may be part of the usual series, or a series of their own on other weekdays. This
-// tries both readings and keeps the shorter, unless a monthly pattern does better.
 fn choose_headline(line: Line, usual_days: Set<DayNumber>) -> Schedule {
   proved require line.has_commonest_as_usual()
 
@@ -237,24 +236,72 @@ fn choose_headline(line: Line, usual_days: Set<DayNumber>) -> Schedule {
     any timing in line.exceptions { could_replace(timing, line.usual.slot, day) }
   }
 
-  weekdays = Set.of(usual_days.map(day => weekday(day)))
-  days = merge(replaceable, usual_days)
-  wide = schedules.describe_weekly(days, usual_days).trimmed_to(usual_days)
-  on_usual_weekdays = days.filter(day => weekdays.has(weekday(day)))
-  narrow = schedules.describe_weekly(on_usual_weekdays, usual_days).trimmed_to(usual_days)
-  weekly = if narrow.length() < wide.length() { narrow } else { wide }
-
-  // Of two monthly patterns, the better may be the one with the calls that clock changes moved.
+  // Of two runs, the better may be the one with the calls that clock changes moved.
   near = line.exceptions
     .filter(timing => distance(line.usual.slot, timing.slot) <= max_seconds_moved_by_clocks)
     .flat_map(timing => replaceable_by(timing, line.usual.slot))
   wanted = Set.of(near.filter(day => not usual_days.has(day)))
 
+  headline_among(merge(replaceable, usual_days), usual_days, wanted)
+}
+
+// The shortest headline for all these days may be another series', or a blend of two. So it gives
+// way to any series among them that has the usual days, and is one unbroken run by itself.
+fn headline_among(
+  days: [DayNumber],
+  usual_days: Set<DayNumber>,
+  wanted: Set<DayNumber>,
+) -> Schedule {
+  proved require is_ascending(days)
+
+  claim result.is_tidy() and result.covers(usual_days, days)
+
+  shortest = shortest_headline(days, usual_days, wanted)
+  if shortest.is_unbroken() or days.size == usual_days.size { return shortest }
+
+  for series in unbroken.runs_through(merge([], usual_days), days, wanted) {
+    taken = Set.of(series.days())
+    own_days = days.filter(day => usual_days.has(day) or taken.has(day))
+    alone = shortest_headline(own_days, usual_days, wanted.intersection(taken))
+    if alone.is_unbroken() {
+      return if only_goes_further(shortest, alone) { shortest } else { alone }
+    }
+  }
+
+  shortest
+}
+
+// Whether the headline is one run that skips nothing during the series. Calls beyond a break may be
+// the same series after a clock change, but not if it takes more skips than calls to reach them.
+fn only_goes_further(headline: Schedule, series: Schedule) -> Bool {
+  [run] = headline.runs else return false
+  gained = headline.days().size - series.days().size
+  headline.others.is_empty()
+    and run.skipped.size <= max(gained, schedules.max_skipped_in_a_row)
+    and not run.skipped.any(day => series.runs.any(own => own.first <= day <= own.last))
+}
+
+// Exceptions may be part of the usual series, or a series of their own on other weekdays. This
+// tries both readings and keeps the shorter, unless a monthly pattern does better.
+fn shortest_headline(
+  days: [DayNumber],
+  usual_days: Set<DayNumber>,
+  wanted: Set<DayNumber>,
+) -> Schedule {
+  proved require is_ascending(days)
+
+  claim result.is_tidy() and result.covers(usual_days, days)
+
+  weekdays = Set.of(usual_days.map(day => weekday(day)))
+  wide = schedules.describe_weekly(days, usual_days).trimmed_to(usual_days)
+  on_usual_weekdays = days.filter(day => weekdays.has(weekday(day)))
+  narrow = schedules.describe_weekly(on_usual_weekdays, usual_days).trimmed_to(usual_days)
+  weekly = if narrow.length() < wide.length() { narrow } else { wide }
   if monthly_headline(days, usual_days, wanted, weekly) is some(monthly) { return monthly }
 
   // A stray session can stretch a run until it's no use, so the usual days are also tried alone.
   if days.size == usual_days.size { return weekly }
-  monthly_headline(merge([], usual_days), usual_days, wanted, weekly) else weekly
+  monthly_headline(days.filter(day => usual_days.has(day)), usual_days, wanted, weekly) else weekly
 }
 
 // Returns a monthly headline from among these days, if there's one that should replace the weekly.

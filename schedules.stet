@@ -149,14 +149,14 @@ fn Pattern.position(self, day: DayNumber) -> Int {
 }
 
 // Whether the rhythm has this day, if it's counted from `first`.
-fn Rhythm.reaches(self, first: DayNumber, day: DayNumber) -> Bool {
+pub fn Rhythm.reaches(self, first: DayNumber, day: DayNumber) -> Bool {
   claim result == @lands_on(first, day)
 
   @pattern.has(day) and (@pattern.position(day) - @pattern.position(first)) % @step == 0
 }
 
 // How many days a walk through the calendar can go forward at a time, and miss none of a run's.
-fn Rhythm.stride(self) -> Size {
+pub fn Rhythm.stride(self) -> Size {
   if @pattern is :weekly(_) { @step } else { 1 }
 }
 

@@ -83,3 +83,13 @@ test "a daily series keeps its run beside a longer weekly one" {
       Also Mondays from 18 Jan to 29 Mar 2027: 14:00–15:00
     """
 }
+
+test "a series keeps the call that a clock change moved, beside another on its weekday" {
+  series = every_few(14, 5, "03-02", "10:00", new_york)
+  expect told(series + every_few(28, 3, "03-09", "17:00", "UTC"), ["Europe/Berlin"]) == """
+    Berlin (CET/CEST): every other Tuesday from 2 Mar to 27 Apr 2027 at 16:00–17:00
+      Except Tue 16 Mar 2027: 15:00–16:00, starting 1 hour earlier than usual
+      Also Tue 9 Mar 2027: 18:00–19:00
+      Also Tue 6 Apr and Tue 4 May 2027: 19:00–20:00
+    """
+}
