@@ -93,3 +93,41 @@ test "a series keeps the call that a clock change moved, beside another on its w
       Also Tue 6 Apr and Tue 4 May 2027: 19:00–20:00
     """
 }
+
+test "an evening series isn't told as a morning one that moved" {
+  expect told(every_few(1, 12, "01-11", "10:00") + every_few(7, 11, "01-18", "17:00")) == """
+    Tokyo (JST): daily from Mon 11 Jan to Fri 22 Jan 2027 at 10:00–11:00
+      Also Mondays from 18 Jan to 29 Mar 2027: 17:00–18:00
+    """
+  expect told(every_few(7, 8, "03-02", "09:00") + every_few(7, 8, "03-30", "17:00")) == """
+    Tokyo (JST): Tuesdays from 2 Mar to 20 Apr 2027 at 09:00–10:00
+      Also Tuesdays from 30 Mar to 18 May 2027: 17:00–18:00
+    """
+}
+
+test "a session that fills a gap in the series is the call that moved, however far" {
+  var series = every_few(7, 8, "03-02", "10:00")
+  series[3] = calls_on("03-23", "17:00", tokyo)[0]
+  expect told(series) == """
+    Tokyo (JST): Tuesdays from 2 Mar to 20 Apr 2027 at 10:00–11:00
+      Except Tue 23 Mar 2027: 17:00–18:00, starting 7 hours later than usual
+    """
+}
+
+test "a session is set aside if it's more than 6 hours away, the shorter way round the clock" {
+  series = every_few(7, 4, "03-02", "22:00")
+  expect told(series + calls_on("03-30", "16:00", tokyo)) == """
+    Tokyo (JST): Tuesdays from 2 Mar to 30 Mar 2027 at 22:00–23:00
+      Except Tue 30 Mar 2027: 16:00–17:00, starting 6 hours earlier than usual
+    """
+  expect told(series + calls_on("03-31", "04:00", tokyo)) == """
+    Tokyo (JST): Tuesdays from 2 Mar to 30 Mar 2027 at 22:00–23:00
+      Except Tue 30 Mar 2027: moved to Wed 31 Mar 2027 at 04:00–05:00, starting 6 hours later than usual
+    """
+
+  (start, end) = each(("15:59", "16:59"), ("04:01", "05:01"))
+  expect told(series + calls_on("03-30", start, tokyo)) == """
+    Tokyo (JST): Tuesdays from 2 Mar to 23 Mar 2027 at 22:00–23:00
+      Also Tue 30 Mar 2027: {start}–{end}
+    """
+}
