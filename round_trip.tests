@@ -489,3 +489,28 @@ test "sessions at other times never cost an unbroken series its run" (seed: u64)
     if is_unbroken(rows_for(series, steady)[0]) { expect is_one_run(rows_for(all, steady)[0]) }
   }
 }
+
+fn hours_round_the_clock(call: Occurrence, usual: time.TimeOfDay) -> Int {
+  later = (call.start.seconds() / 3600 - usual.hour).floor_mod(24)
+  min(later, 24 - later)
+}
+
+test "sessions more than 6 hours away only add Also rows to an unbroken series" (seed: u64) {
+  set_time_limit(120s)
+  var rng = random.new(seed)
+  for _ in 0..20 {
+    var series = regular_series(edit rng, pick(edit rng, [0, 10, 23]), [1, -1, 2, 6, -6])
+    if rng.below(4) == 0 { series.append(sessions_beside(edit rng, series, [0, 1, -2])) }
+
+    usual = usual_timing(series)
+    all = series + sessions_beside(edit rng, series, [7, -7, 9, 12])
+    is_near = Set.of(series)
+      == Set.of(all.filter(call => hours_round_the_clock(call, usual.slot.start.time) <= 6))
+    if not is_near or usual_timing(all) != usual { continue }
+
+    alone = rows_for(series, steady)
+    if not is_unbroken(alone[0]) { continue }
+    rows = rows_for(all, steady)
+    expect rows.filter(row => alone.has(row) or not row.starts_with("  Also ")) == alone
+  }
+}
