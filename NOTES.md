@@ -18,13 +18,14 @@ None.
 12. Giving the current year removes years, and changes no other word.
 13. If my line prints dates in two different years, every list and run on it says its years. A line is a headline with its rows.
 14. If my series is one unbroken run by itself, with three or more calls at the usual time, sessions at other times never cost it that run. An unbroken run has no "but not" or "plus". Beside them, my headline is still one run with no "plus".
+15. Sessions more than 6 hours from the usual time, the shorter way round the clock, never change the headline of a series that is one unbroken run without them. They come after `Also`.
 
 ## Other rules that a user would notice
 - Places agree when their clocks show the same date and time at the start and the end of every occurrence. So London and Lisbon share a line, and each keeps its own abbreviations.
 - Only an abbreviation that has never had a second meaning goes without its offset, so EST and WET have theirs. Even such a one has its offset if the announcement uses it for some other offset.
 - A day shift is an exception that crosses midnight. A difference between places shows in each line's own weekdays and dates, and no place is the home of the event.
 - The usual time is a start and an end together. So if five calls start at 10:00 and all end differently, and two are 13:00–14:00, the five are "3 hours earlier than usual".
-- The nearest session is the one that moved, even if it's really another series' and the usual one was canceled.
+- Where rule 15 doesn't apply, a session that fills a gap in the series is the call that moved, however far. It's the nearest one that day, even if it's really another series' and the usual one was canceled.
 - Only a date in a run comes after `Except`. If the dates form no run, a call at another time comes after `Also`, even if a clock change moved it.
 - An event during which the clocks change and change back needs no offsets.
 - Lines are in the order of their first places, and places with the same label are named together.

@@ -21,6 +21,13 @@ A series on a day of the month gets a run too, in each place's own dates. This o
 
 Other patterns include "the last Friday", "the first and third Thursdays", "the 15th" and "the last day", from monthly to every 6 months. NOTES.md lists the forms, and says when each is used.
 
+Other sessions can sit beside a series, and its run goes on past them:
+
+    Tokyo (JST): daily from Mon 11 Jan to Fri 22 Jan 2027 at 10:00–11:00
+      Also Mondays from 18 Jan to 29 Mar 2027: 17:00–18:00
+
+The package isn't told which series a session belongs to. It sets aside those that start more than 6 hours from the usual time, the shorter way round the clock. If what's left is one unbroken run, with no "but not" or "plus", that's the headline and they come after `Also`. Otherwise a session that fills a gap in the series is told as the call that moved, however far. **A separate session within 6 hours of the usual time may be taken for a call that moved,** since nothing tells the two apart.
+
 ## Using it
 Add this folder to your program with `stet add DIR local/manyplaces`. The package reads no clock and no file.
 
@@ -97,6 +104,11 @@ The proofs stop where a draft is put into words. So the printing of names, label
 - Every time of day, and every date of five sample years, is compared with what strftime writes. Every set of weekdays, every monthly pattern and step, and every offset of up to a day, is read back.
 
 It's only tested that three or more dates in an unbroken monthly pattern get one run, with the calls that clock changes move after `Except`. Every pattern and step is tried on steady clocks, and generated ones on clocks that change by up to three hours. It isn't promised if clock changes move a call by more than 6 hours, or if the usual time falls on a day that has no form, such as the 29th.
+
+These are only tested too, on generated series with other sessions beside them:
+- A run every 2 or more weeks goes on past an extra date between its steps. With only a few calls, or a break as well, another pattern may fit the dates as well, and be used instead.
+- A series that is one unbroken run by itself stays one run with no "plus", so long as three or more of its calls are at the usual time and none of the other sessions is.
+- Sessions more than 6 hours from the usual time never change the headline of a series that is one unbroken run without them.
 
 It's only tested that the abbreviations on the short list have one meaning. Stet's copy of the tz database has no second meaning for them in any year, and none is among those that the tests know to be doubtful.
 

@@ -24,8 +24,8 @@ pub data Outline { headline: Schedule, usual: Slot, departures: List<Departure> 
 
 const seconds_in_day = 86_400
 
-// Clock changes move a call by a few hours at most. One that's moved further reads better as
-// another time on its own day.
+// Clock changes move a call by a few hours at most. A session that's further off is likelier to be
+// another series', and if it did move, it reads better as another time on its own day.
 const max_seconds_moved_by_clocks = 6 * 3600
 
 pub fn outline(line: Line) -> Outline {
@@ -218,6 +218,8 @@ fn addition(slot: Slot, days: [DayNumber]) -> Departure {
   Departure { slot, dates: schedules.describe(days), replaced: none }
 }
 
+// Sessions that are further from the usual time than a clock change could put them are only taken
+// for calls that moved if there's no unbroken run without them.
 fn choose_headline(line: Line, usual_days: Set<DayNumber>) -> Schedule {
   proved require line.has_commonest_as_usual()
 
@@ -231,18 +233,21 @@ fn choose_headline(line: Line, usual_days: Set<DayNumber>) -> Schedule {
     }
   }
 
+  near = line.exceptions
+    .filter(timing => distance(line.usual.slot, timing.slot) <= max_seconds_moved_by_clocks)
+    .flat_map(timing => replaceable_by(timing, line.usual.slot))
   replaceable = line.exceptions.flat_map(timing => replaceable_by(timing, line.usual.slot))
   prove every day in replaceable {
     any timing in line.exceptions { could_replace(timing, line.usual.slot, day) }
   }
 
   // Of two runs, the better may be the one with the calls that clock changes moved.
-  near = line.exceptions
-    .filter(timing => distance(line.usual.slot, timing.slot) <= max_seconds_moved_by_clocks)
-    .flat_map(timing => replaceable_by(timing, line.usual.slot))
   wanted = Set.of(near.filter(day => not usual_days.has(day)))
-
-  headline_among(merge(replaceable, usual_days), usual_days, wanted)
+  days = merge(replaceable, usual_days)
+  near_days = days.filter(day => usual_days.has(day) or wanted.has(day))
+  headline = headline_among(near_days, usual_days, wanted)
+  if headline.is_unbroken() or near_days.size == days.size { return headline }
+  headline_among(days, usual_days, wanted)
 }
 
 // The shortest headline for all these days may be another series', or a blend of two. So it gives
