@@ -95,3 +95,12 @@ test "a title can't forge a line" {
   wording = Wording { title: "Launch\nTokyo: canceled" }
   expect announce(spring_calls(), [city("Asia/Tokyo")], wording) fails :bad_title
 }
+
+test "CAT and WAT have their offsets, since other software reads them as UTC-10 and UTC-1" {
+  places = ["Africa/Lagos", "Africa/Maputo", "Africa/Nairobi"].map(name => city(name))
+  expect announce([lasting(1h, "2027-03-02 12:00")], places) == """
+    Lagos (WAT, UTC+1): Tue 2 Mar 2027 at 13:00–14:00
+    Maputo (CAT, UTC+2): Tue 2 Mar 2027 at 14:00–15:00
+    Nairobi (EAT): Tue 2 Mar 2027 at 15:00–16:00
+    """
+}
