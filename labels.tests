@@ -82,3 +82,21 @@ test "the tz database has only ever had one meaning for each well-known abbrevia
   wrong = well_known_minutes.filter((name, minutes) => offsets.get(name) != Set.of([60 * minutes]))
   expect wrong.keys() == []
 }
+
+// The hours ahead of UTC that Git's date parser gives each abbreviation that it knows.
+const read_by_git = """
+  ADT=-2 AST=-3 BST=1 CAT=-10 CCT=8 CDT=-5 CEST=2 CET=1 CST=-6 EADT=11 EAST=10 EDT=-4 EEST=3 EET=2
+  EST=-5 FST=2 FWT=1 GMT=0 GST=10 HDT=-9 HST=-10 IDLE=12 IDLW=-12 JST=9 MDT=-6 MEST=2 MESZ=2 MET=1
+  MEWT=1 MST=-7 NT=-11 NZDT=13 NZST=12 NZT=12 PDT=-7 PST=-8 UTC=0 WADT=8 WAST=7 WAT=-1 WET=0 YDT=-8
+  YST=-9
+  """
+
+test "an abbreviation only goes without its offset if other software reads it the same way" {
+  misread = read_by_git.words().filter(entry => {
+    (name, hours) = entry.cut('=')
+    minutes = well_known_minutes.get(name) else return false
+    hours != "{minutes / 60}" or minutes % 60 != 0
+  })
+
+  expect misread.is_empty()
+}
