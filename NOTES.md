@@ -22,7 +22,7 @@ None.
 
 ## Other rules that a user would notice
 - Places agree when their clocks show the same date and time at the start and the end of every occurrence. So London and Lisbon share a line, and each keeps its own abbreviations.
-- Only an abbreviation that has never had a second meaning goes without its offset, so EST and WET have theirs. Even such a one has its offset if the announcement uses it for some other offset.
+- Only an abbreviation that has never had a second meaning goes without its offset, so EST and WET have theirs. A meaning in other software counts, so CAT and WAT do too. Even such a one has its offset if the announcement uses it for some other offset.
 - A day shift is an exception that crosses midnight. A difference between places shows in each line's own weekdays and dates, and no place is the home of the event.
 - The usual time is a start and an end together. So if five calls start at 10:00 and all end differently, and two are 13:00–14:00, the five are "3 hours earlier than usual".
 - Where rule 15 doesn't apply, a session that fills a gap in the series is the call that moved, however far. It's the nearest one that day, even if it's really another series' and the usual one was canceled.

@@ -110,6 +110,6 @@ These are only tested too, on generated series with other sessions beside them:
 - A series that is one unbroken run by itself stays one run with no "plus", so long as three or more of its calls are at the usual time and none of the other sessions is.
 - Sessions more than 6 hours from the usual time never change the headline of a series that is one unbroken run without them.
 
-It's only tested that the abbreviations on the short list have one meaning. Stet's copy of the tz database has no second meaning for them in any year, and none is among those that the tests know to be doubtful.
+It's only tested that the abbreviations on the short list have one meaning. Stet's copy of the tz database has no second meaning for them in any year, Git reads none of them as another offset, and none is among those that the tests know to be doubtful.
 
 So are the choices that don't change what an announcement means: the order of lines and rows, which time is the usual one in a tie, when dates become a run and which pattern it has, which dates of other times the headline takes in and crosses out, whether a change within 6 hours of the usual time is told as a move across midnight, and which of a zone's names count as abbreviations.

@@ -18,7 +18,8 @@ pub data Labeled { places: List<Size>, label: Label }
 // The only abbreviations that may be shown without an offset. It's safe to leave one out. Many
 // familiar ones have to be: EST and EDT are in Australia too, CST in China and Cuba, PST and PDT in
 // the Philippines, MST in Malaysia, BST in Bangladesh, and IST in India, Ireland and Israel. An
-// event can be in any year, so one that used to have another meaning is left out as well.
+// event can be in any year, so one that used to have another meaning is left out as well. Some
+// software still reads CAT and WAT as UTC-10 and UTC-1.
 const well_known_minutes = Map<Text, Int>.of_pairs([
   ("AKST", -540),
   ("AKDT", -480),
@@ -26,10 +27,8 @@ const well_known_minutes = Map<Text, Int>.of_pairs([
   ("UTC", 0),
   ("GMT", 0),
   ("CET", 60),
-  ("WAT", 60),
   ("CEST", 120),
   ("EET", 120),
-  ("CAT", 120),
   ("EEST", 180),
   ("EAT", 180),
   ("PKT", 300),

@@ -6,10 +6,10 @@ import zone
 import ./input { Occurrence, Place }
 
 // Each of these is used for more than one offset. The tz database doesn't show them all, so this
-// also has those that PostgreSQL's sets of time zones give a second meaning.
+// also has those that PostgreSQL's sets of time zones, or Git, give a second meaning.
 pub const doubtful_abbreviations = """
-  ACST ACT ADT AMST AMT AST BST CCT CDT CST EAST ECT EDT EST FJST FJT GST IDT IST KST MST NFT PDT
-  PST SAST SST WAST WIT WST
+  ACST ACT ADT AMST AMT AST BST CAT CCT CDT CST EAST ECT EDT EST FJST FJT GST IDT IST KST MST NFT
+  PDT PST SAST SST WAST WAT WIT WST
   """
 
 // Returns the place that a tz database name stands for, such as New York for America/New_York.
