@@ -53,6 +53,22 @@ fn main() {
 
   announce_all("100,000 calls on irregular days", irregular, places[..5])
 
+  // The evenings hide the mornings' run, so it has to be searched for.
+  two_series = List.filled_by(100_000, count => {
+    days = if count % 2 == 0 { 14 * (count / 2) } else { 21 * (count / 2) + 7 }
+    Occurrence { start: origin + 24h * days + 4h * (count % 2) }
+  })
+
+  announce_all("100,000 calls in two series on one weekday", two_series, places[..5])
+
+  // Two weekdays have the usual time, and each set of weekdays that has both gives a long run.
+  var crowded = List.filled_by(100_000, count => {
+    Occurrence { start: origin + 24h * count + 1m * max(count % 7, 1) }
+  })
+
+  crowded.push(Occurrence { start: origin + 24h * 100_001 + 1h })
+  announce_all("100,000 days in a row at six times", crowded, places[..5])
+
   // Hardly any two have the same times, so nearly all of them are exceptions.
   scattered = List.filled_by(100_000, count => {
     start = origin + 2_000_003s * count
