@@ -1,7 +1,7 @@
 # Notes
 
 ## Open questions about the spec
-None.
+- **Is it an extra date between steps, or another pattern?** Some dates can be read both ways, and nothing tells them apart. Three fortnightly calls with an extra in an off week, all at one time, are also four weeks out of five. We say "Tuesdays … (but not …)" where that's no longer. And a short series with an extra at its own time can line up as an unbroken monthly one. Then rule 14 comes first, so the headline is monthly, and a call that a clock change moved can come after `Also`.
 
 ## Rules that must always hold
 1. If I follow my place's line, I turn up for every occurrence at the right time, I know when it ends, and I never turn up for one that isn't there.
@@ -39,9 +39,8 @@ None.
 - Dates become a run ("Tuesdays from … to …") only if that's shorter than listing them. A run skips at most two dates in a row.
 - A run, weekly or monthly, goes on for as long as it can. So the 15th of January, February, March and June is four listed dates, and not a run "plus" one.
 - A run every 2 or more weeks goes on past an extra date between its steps. The extra comes after "plus" if it's at the usual time, and otherwise after `Also`. The dates after `Except` and "moved to" aren't searched for such a run.
-- If a run with an extra date is no shorter than one with a skipped date, the skip is used. So four Tuesdays out of five are weekly, "but not" one.
 - Under rule 14, the run may go on beyond the series' ends to take in other sessions as calls that moved, since a series with a break and a clock change looks just the same. To reach them it may skip two dates, or as many as it takes in.
-- If the usual dates are in several unbroken runs, and the shortest headline is none of them, the one with the most calls within 6 hours of the usual time is used. That holds even if they line up by chance, as a fortnightly series and an extra date at its time can with a monthly pattern.
+- If the usual dates are in several unbroken runs, and the shortest headline is none of them, the one with the most calls within 6 hours of the usual time is used.
 - A monthly run begins "monthly on", "every other month on" or "every N months on", for N from 3 to 6. Then comes one of five forms, whose words no preference changes:
   1. "the last Friday", or the first, second, third or fourth.
   2. "the first and third Fridays", or the second and fourth.
@@ -50,7 +49,7 @@ None.
   5. The day before form 1 or 2, as in "the Tuesday before the first Wednesday".
 - An extra date on a monthly pattern's day, in a month between its steps, comes after "plus" if that's shorter than ending the run there.
 - In forms 4 and 5, months are counted by the weekday that's named second, starting with the run's first date.
-- Rule 14 comes before the choice of pattern. Otherwise a headline or a row uses a monthly pattern, in its line's own dates, if that prints fewer dates than weekly runs or a list. If it prints as many, it only replaces "every 4 weeks" or a longer step.
+- Unless rule 14 or 15 gives it a run, a headline or a row uses a monthly pattern, in its line's own dates, if that prints fewer dates than weekly runs or a list. If it prints as many, it only replaces "every 4 weeks" or a longer step.
 - If two headlines take in different dates, the monthly one is used if it prints fewer, and leaves no call within 6 hours of the usual time to `Also` that the other takes in. Otherwise each is also charged for the dates that it leaves to `Also` and the other takes in. Monthly runs that lack most of the usual dates get no such credit.
 - Calls on the first Tuesday at one time and the third at another are one series if the times are within 6 hours, and otherwise two.
 - The commonest time is the usual one even if its dates have no monthly form, as the 29th and the eve of the last day don't. Those dates are then listed, and the rest come after `Also`.

@@ -106,7 +106,7 @@ The proofs stop where a draft is put into words. So the printing of names, label
 It's only tested that three or more dates in an unbroken monthly pattern get one run, with the calls that clock changes move after `Except`. Every pattern and step is tried on steady clocks, and generated ones on clocks that change by up to three hours. It isn't promised if clock changes move a call by more than 6 hours, or if the usual time falls on a day that has no form, such as the 29th.
 
 These are only tested too, on generated series with other sessions beside them:
-- A run every 2 or more weeks goes on past an extra date between its steps. With only a few calls, or a break as well, another pattern may fit the dates as well, and be used instead.
+- A run every 2 or more weeks goes on past an extra date between its steps. If the series is short or has a break, another pattern may fit its dates too, and be used instead.
 - A series that is one unbroken run by itself stays one run with no "plus", so long as three or more of its calls are at the usual time and none of the other sessions is.
 - Sessions more than 6 hours from the usual time never change the headline of a series that is one unbroken run without them.
 
