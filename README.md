@@ -28,6 +28,8 @@ Other sessions can sit beside a series, and its run goes on past them:
 
 The package isn't told which series a session belongs to. It sets aside those that start more than 6 hours from the usual time, the shorter way round the clock. If what's left is one unbroken run, with no "but not" or "plus", that's the headline and they come after `Also`. Otherwise a session that fills a gap in the series is told as the call that moved, however far. **A separate session within 6 hours of the usual time may be taken for a call that moved,** since nothing tells the two apart.
 
+**Dates that can be read two ways may get either pattern.** A weekly series with cancellations may read as one every few weeks with extras, and a call that a clock change moved can then come after `Also`. A row has only one pattern, so a series that changes its weekday is a run plus a list.
+
 ## Using it
 Add this folder to your program with `stet add DIR local/manyplaces`. The package reads no clock and no file.
 
