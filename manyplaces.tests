@@ -77,6 +77,25 @@ test "one event is announced with each place's weekday" {
     """
 }
 
+test "an event that spans a clock change has both offsets, and says which day it ends on" {
+  places = [city("Europe/London"), city("Asia/Tokyo")]
+  expect announce([lasting(44h, "2027-03-26 18:00")], places) == """
+    London (GMT/BST, UTC+0/+1): Fri 26 Mar 2027 at 18:00 UTC+0 to 15:00 UTC+1 (ends 2 days later)
+    Tokyo (JST): Sat 27 Mar 2027 at 03:00–23:00 (ends the next day)
+    """
+}
+
+test "a call that only differs in its end isn't said to start at another time" {
+  var series = calls(6, "0 10 * * tue", "Asia/Tokyo", "2027-03-02")
+  series[2].end = series[2].start + 2h
+  series[3].end = none
+  expect announce(series, [city("Asia/Tokyo")]) == """
+    Tokyo (JST): Tuesdays from 2 Mar to 6 Apr 2027 at 10:00–11:00
+      Except Tue 16 Mar 2027: 10:00–12:00
+      Except Tue 23 Mar 2027: 10:00
+    """
+}
+
 test "the caller's style is used on every kind of row" {
   series =
     calls(8, "0 10 * * tue", "America/New_York", "2027-03-01") + [lasting(1h, "2027-03-20 03:00")]

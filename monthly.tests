@@ -138,6 +138,14 @@ test "a morning series and an evening one aren't told as one that's twice a mont
     """
 }
 
+test "a morning series and an afternoon one are told as one that's twice a month" {
+  afternoons = calls_on("01-19 02-16 03-16 04-20", "14:00", tokyo)
+  expect told(calls_on(first_tuesdays, "10:00", tokyo)[..4] + afternoons, [tokyo]) == """
+    Tokyo (JST): monthly on the first and third Tuesdays from 5 Jan to 20 Apr 2027 at 10:00–11:00
+      Except Tue 19 Jan, Tue 16 Feb, Tue 16 Mar and Tue 20 Apr 2027: 14:00–15:00, starting 4 hours later than usual
+    """
+}
+
 test "a stray session on the pattern's day doesn't cost the usual dates their run" {
   series = calls(3, "0 10 15 * *", tokyo, "2027-01-01") + calls_on("06-15", "17:00", tokyo)
   expect told(series, [tokyo]) == """

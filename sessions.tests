@@ -131,3 +131,25 @@ test "a session is set aside if it's more than 6 hours away, the shorter way rou
       Also Tue 30 Mar 2027: {start}–{end}
     """
 }
+
+test "a weekly series with cancellations may read as a fortnightly one with an extra" {
+  expect told(calls_on("03-01 03-15 03-29 04-05 04-12", "10:00", tokyo))
+    == "Tokyo (JST): every other Monday from 1 Mar to 12 Apr 2027, plus Mon 5 Apr 2027 at 10:00–11:00"
+}
+
+test "a row has only one pattern, so a series that changes its weekday is a run and a list" {
+  expect told(every_few(7, 5, "01-05", "10:00") + every_few(7, 3, "02-11", "10:00"))
+    == "Tokyo (JST): Tuesdays from 5 Jan to 2 Feb 2027, plus Thu 11 Feb, Thu 18 Feb and Thu 25 Feb 2027 at 10:00–11:00"
+}
+
+test "calls at two times by turns are one series if the times are within 6 hours" {
+  mornings = every_few(14, 6, "01-05", "10:00")
+  expect told(mornings + every_few(14, 6, "01-12", "14:00")) == """
+    Tokyo (JST): Tuesdays from 5 Jan to 23 Mar 2027 at 10:00–11:00
+      Except every other Tuesday from 12 Jan to 23 Mar 2027: 14:00–15:00, starting 4 hours later than usual
+    """
+  expect told(mornings + every_few(14, 6, "01-12", "17:00")) == """
+    Tokyo (JST): every other Tuesday from 5 Jan to 16 Mar 2027 at 10:00–11:00
+      Also every other Tuesday from 12 Jan to 23 Mar 2027: 17:00–18:00
+    """
+}

@@ -166,3 +166,10 @@ test "a headline keeps the current year if only a row under it has another" {
       Also Thu 4 May 2028: 17:00–18:00
     """
 }
+
+test "a line keeps the current year if it prints another, even though no call is in that one" {
+  expect told(calls(40, "0 8 * * sat", tokyo, "2027-04-03"), ["Europe/London"]) == """
+    London (BST/GMT, UTC+1/+0): Saturdays from 3 Apr 2027 to 1 Jan 2028 at 00:00–01:00
+      Except Saturdays from 6 Nov 2027 to 1 Jan 2028: moved to Fridays from 5 Nov to 31 Dec 2027 at 23:00–00:00 (ends the next day), starting 1 hour earlier than usual
+    """
+}
