@@ -3,7 +3,7 @@
 // announcement longer, but not wrong.
 
 import time { DayNumber }
-import ./months { MonthDay, month_days }
+import ./days_of_month { MonthDay, month_days }
 import ./schedules { is_worth_a_run, max_skipped_in_a_row }
 
 pub type MonthlyStep = Int where 1 <= it <= 6

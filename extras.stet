@@ -2,7 +2,8 @@
 // can go on past them. A slip here could make an announcement longer, but not wrong.
 
 import time { DayNumber }
-import ./schedules { Rhythm, Run, commonest_first, gaps, is_ascending, weekday }
+import ./days_of_week { weekday }
+import ./schedules { Rhythm, Run, commonest_first, gaps, is_ascending }
 
 // Returns the rhythms that the days may have once some are taken for extras, shortest step first.
 pub fn likely_rhythms(days: [DayNumber]) -> List<Rhythm> {

@@ -4,9 +4,10 @@
 import time { Date, DayNumber }
 import zone { Zone }
 import ./clocks { Slot, states_to_all }
+import ./days_of_week { weekday }
 import ./input { Occurrence }
 import ./lines { Line, Timing }
-import ./schedules { Schedule, is_ascending, weekday }
+import ./schedules { Schedule, is_ascending }
 import ./unbroken
 
 // How an exception's start compares with the usual one that it replaces. `days_later` is 1 or -1 if

@@ -2,11 +2,9 @@
 
 import time { Date, DayNumber }
 import ./choices
+import ./days_of_month { MonthDay }
+import ./days_of_week { Weekday, weekday, whole_week }
 import ./extras
-import ./months { MonthDay }
-
-// From 1 for Monday to 7 for Sunday.
-pub type Weekday = Int where 1 <= it <= 7
 
 // The days that a series can meet on.
 pub type Pattern = weekly(List<Weekday>) | monthly(MonthDay)
@@ -21,17 +19,10 @@ pub data Run { first: DayNumber, last: DayNumber, skipped: List<DayNumber> = [] 
 // The days of some runs, and the other days that fit none of them.
 pub data Schedule { rhythm: Rhythm, runs: List<Run> = [], others: List<DayNumber> = [] }
 
-const daily = Rhythm { pattern: :weekly([1, 2, 3, 4, 5, 6, 7]), step: 1 }
+const daily = Rhythm { pattern: :weekly(whole_week), step: 1 }
 
 // After a longer gap, it takes fewer dates to end the run and start another.
 pub const max_skipped_in_a_row = 2
-
-// Day 0 was a Thursday.
-pub fn weekday(day: Int) -> Weekday {
-  claim if DayNumber.of(day) is some(number) { result == Date.from_day_number(number).weekday() }
-
-  (day.floor_mod(7) + 3) % 7 + 1
-}
 
 // Returns the shortest schedule that it can find for these days. If they may have extras, a run
 // every few weeks goes on past a day between its steps.

@@ -9,10 +9,6 @@ fn run(first: Int, last: Int, skipped: [Int] = []) -> Run {
 
 const tuesdays = Rhythm { pattern: :weekly([2]), step: 1 }
 
-test "weekdays are the calendar's" (day: DayNumber) {
-  expect weekday(day) == Date.from_day_number(day).weekday()
-}
-
 test "two dates are listed, and three make a run" {
   expect describe(march([2, 9])).others == march([2, 9])
   expect describe(march([2, 9, 16])) == Schedule { rhythm: tuesdays, runs: [run(2, 16)] }

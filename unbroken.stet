@@ -3,8 +3,9 @@
 // wrong.
 
 import time { DayNumber }
-import ./months { month_days }
-import ./schedules { Rhythm, Run, Schedule, Weekday, weekday }
+import ./days_of_month { month_days }
+import ./days_of_week { weekday, weekday_sets }
+import ./schedules { Rhythm, Run, Schedule }
 
 // Returns the longest run in each rhythm that has all the usual days, and no day that isn't one of
 // these. Those with the most wanted days come first, and then those with the fewest others.
@@ -34,12 +35,7 @@ pub fn runs_through(
 
 // Returns every rhythm that could get from the first usual day to the last in this many days.
 fn rhythms_to_try(usual: [DayNumber], most_days: Size) -> List<Rhythm> {
-  var rhythms = List<Rhythm>()
-  week: List<Weekday> = [1, 2, 3, 4, 5, 6, 7]
-  for chosen in 1..128 {
-    weekdays = week.filter(each => (chosen >> (each - 1)) % 2 == 1)
-    rhythms.push(Rhythm { pattern: :weekly(weekdays), step: 1 })
-  }
+  var rhythms = weekday_sets.map(weekdays => Rhythm { pattern: :weekly(weekdays), step: 1 })
 
   span = usual[usual.size - 1] - usual[0]
   for steps in 1..most_days {

@@ -3,9 +3,10 @@
 import time { Date, DayNumber, TimeOfDay }
 import zone { OffsetSeconds }
 import ./clocks { ClockTime, Slot }
-import ./months { DayOfMonth, MonthDay, Weeks }
+import ./days_of_month { DayOfMonth, MonthDay, Weeks }
+import ./days_of_week { Weekday, weekday_after }
 import ./outlines { Departure, Outline }
-import ./schedules { Rhythm, Run, Schedule, Weekday }
+import ./schedules { Rhythm, Run, Schedule }
 import ./years
 
 pub type HourStyle = twenty_four | twelve
@@ -121,9 +122,9 @@ fn weekly_phrase(weekdays: [Weekday], step: Size) -> Text {
   if weekdays.size == 7 { return "daily" }
 
   // An unbroken stretch may go around the end of the week, as Sunday to Thursday does.
-  firsts = weekdays.filter(each => not weekdays.has((each + 5) % 7 + 1))
+  firsts = weekdays.filter(each => not weekdays.has(weekday_after(each, -1)))
   if weekdays.size > 2 and firsts is [first] {
-    return "{weekday_name(first)}s to {weekday_name((first + weekdays.size - 2) % 7 + 1)}s"
+    return "{weekday_name(first)}s to {weekday_name(weekday_after(first, weekdays.size - 1))}s"
   }
 
   join_with_and(weekdays.map(each => "{weekday_name(each)}s"))
@@ -143,7 +144,7 @@ fn month_day_phrase(month_day: MonthDay) -> Text {
     :by_weekday(side, weeks, named) => {
       plural = if weeks.is_pair() { "s" } else { "" }
       base = "{weeks_phrase(weeks)} {weekday_name(named)}{plural}"
-      actual = "{weekday_name((named + side.days_later + 6) % 7 + 1)}{plural}"
+      actual = "{weekday_name(weekday_after(named, side.days_later))}{plural}"
       match side {
         :on => base
         :after => "{actual} after the {base}"

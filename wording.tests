@@ -1,6 +1,6 @@
 import zone
 import ./clocks { End }
-import ./months { month_days }
+import ./days_of_month { month_days }
 import ./reader
 import ./samples { day, hour }
 

@@ -1,7 +1,8 @@
 // The days of a month that a monthly series can meet on, such as the first Tuesday or the 15th.
 
 import time { Date, DayNumber }
-import ./schedules { Weekday, weekday }
+import ./days_of_week { Weekday, weekday }
+import ./schedules
 
 // Which of a month's Fridays, say, are meant.
 pub type Weeks = last | first | second | third | fourth | first_and_third | second_and_fourth
