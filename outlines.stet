@@ -8,7 +8,11 @@ import ./days_of_week { weekday }
 import ./input { Occurrence }
 import ./lines { Line, Timing }
 import ./schedules { Schedule, is_ascending }
-import ./unbroken
+import ./search/fitting { max_skipped_in_a_row }
+import ./search/monthly_patterns { best_monthly }
+import ./search/shortest { describe, gives_way }
+import ./search/unbroken_runs
+import ./search/weekly_patterns { describe_weekly }
 
 // How an exception's start compares with the usual one that it replaces. `days_later` is 1 or -1 if
 // the difference takes it across midnight.
@@ -204,7 +208,7 @@ fn replacement(slot: Slot, days: [DayNumber], shift: Shift, one_by_one: Bool) ->
 fn row_dates(days: [DayNumber], one_by_one: Bool) -> Schedule {
   proved require is_ascending(days)
 
-  if one_by_one { schedules.list(days) } else { schedules.describe(days, may_have_extras: false) }
+  if one_by_one { schedules.list(days) } else { describe(days, may_have_extras: false) }
 }
 
 fn addition(slot: Slot, days: [DayNumber]) -> Departure {
@@ -216,7 +220,7 @@ fn addition(slot: Slot, days: [DayNumber]) -> Departure {
     and not result.dates.is_empty()
   claim result.replaced is none
 
-  Departure { slot, dates: schedules.describe(days), replaced: none }
+  Departure { slot, dates: describe(days), replaced: none }
 }
 
 // Sessions that are further from the usual time than a clock change could put them are only taken
@@ -265,7 +269,7 @@ fn headline_among(
   shortest = shortest_headline(days, usual_days, wanted)
   if shortest.is_unbroken() or days.size == usual_days.size { return shortest }
 
-  for series in unbroken.runs_through(merge([], usual_days), days, wanted) {
+  for series in unbroken_runs.runs_through(merge([], usual_days), days, wanted) {
     taken = Set.of(series.days())
     own_days = days.filter(day => usual_days.has(day) or taken.has(day))
     alone = shortest_headline(own_days, usual_days, wanted.intersection(taken))
@@ -283,7 +287,7 @@ fn only_goes_further(headline: Schedule, series: Schedule) -> Bool {
   [run] = headline.runs else return false
   gained = headline.days().size - series.days().size
   headline.others.is_empty()
-    and run.skipped.size <= max(gained, schedules.max_skipped_in_a_row)
+    and run.skipped.size <= max(gained, max_skipped_in_a_row)
     and not run.skipped.any(day => series.runs.any(own => own.first <= day <= own.last))
 }
 
@@ -299,9 +303,9 @@ fn shortest_headline(
   claim result.is_tidy() and result.covers(usual_days, days)
 
   weekdays = Set.of(usual_days.map(day => weekday(day)))
-  wide = schedules.describe_weekly(days, usual_days).trimmed_to(usual_days)
+  wide = describe_weekly(days, usual_days).trimmed_to(usual_days)
   on_usual_weekdays = days.filter(day => weekdays.has(weekday(day)))
-  narrow = schedules.describe_weekly(on_usual_weekdays, usual_days).trimmed_to(usual_days)
+  narrow = describe_weekly(on_usual_weekdays, usual_days).trimmed_to(usual_days)
   weekly = if narrow.length() < wide.length() { narrow } else { wide }
   if monthly_headline(days, usual_days, wanted, weekly) is some(monthly) { return monthly }
 
@@ -323,7 +327,7 @@ fn monthly_headline(
 
   // At worst, the weekly one leaves each of the days that it lacks to be listed.
   limit = weekly.dates_printed() + max(days.size - weekly.days().size, 0)
-  monthly = try schedules.best_monthly(days, usual_days, wanted, limit)
+  monthly = try best_monthly(days, usual_days, wanted, limit)
   more_dates = monthly.dates_printed() - weekly.dates_printed()
   dropped = days_only_in(weekly, monthly)
   if more_dates < 0 and not dropped.any(day => wanted.has(day)) { return monthly }
@@ -333,9 +337,8 @@ fn monthly_headline(
   gained = if is_the_series { days_only_in(monthly, weekly) } else { List<DayNumber>() }
 
   // A day that only one of them takes in comes after "Also" under the other, and counts against it.
-  more_in_rows =
-    schedules.describe(dropped).dates_printed() - schedules.describe(gained).dates_printed()
-  if weekly.gives_way(more_dates + more_in_rows) { monthly } else { none }
+  more_in_rows = describe(dropped).dates_printed() - describe(gained).dates_printed()
+  if gives_way(weekly, more_dates + more_in_rows) { monthly } else { none }
 }
 
 fn replaceable_by(timing: Timing, usual: Slot) -> List<DayNumber> {

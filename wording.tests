@@ -3,6 +3,7 @@ import ./clocks { End }
 import ./days_of_month { month_days }
 import ./reader
 import ./samples { day, hour }
+import ./search/shortest { describe }
 
 test signed_offset {
   0       => "+0"
@@ -33,7 +34,7 @@ test "a twelve-hour clock calls midnight and noon 12" {
 }
 
 fn worded(wording: Wording, dates: [Str]) -> Text {
-  wording.schedule(schedules.describe(dates.map(text => day(text).day_number())))
+  wording.schedule(describe(dates.map(text => day(text).day_number())))
 }
 
 test "a list of dates gives each year once" {

@@ -1,15 +1,16 @@
 // Chooses the monthly pattern for some days. There are thousands to try, so it works out what each
-// would print by counting months, and leaves the runs to schedules.stet. A slip here could make an
+// would print by counting months, and leaves the runs to fitting.stet. A slip here could make an
 // announcement longer, but not wrong.
 
 import time { DayNumber }
-import ./days_of_month { MonthDay, month_days }
-import ./schedules { is_worth_a_run, max_skipped_in_a_row }
+import ../days_of_month { MonthDay, month_days }
+import ../schedules { Rhythm, Schedule, is_ascending }
+import ./fitting { fit, is_worth_a_run, max_skipped_in_a_row }
 
-pub type MonthlyStep = Int where 1 <= it <= 6
+type MonthlyStep = Int where 1 <= it <= 6
 
 // With a phase, runs only meet in the months that leave that remainder when divided by the step.
-pub data Choice { month_day: MonthDay, step: MonthlyStep, phase: Int? }
+data Choice { month_day: MonthDay, step: MonthlyStep, phase: Int? }
 
 // One of the days that a pattern has. `nth` counts the pattern's earlier days in its month.
 data Beat { month: Int, nth: Int, is_needed: Bool, is_wanted: Bool }
@@ -17,9 +18,27 @@ data Beat { month: Int, nth: Int, is_needed: Bool, is_wanted: Bool }
 // What some runs print, and how many of the needed and the wanted days they have.
 data Tally { printed: Int = 0, needed: Int = 0, wanted: Int = 0 }
 
+// Returns the monthly schedule that gives the needed days with the fewest dates. Its runs may take
+// in the other days, and are preferred if they take in those that are wanted. It may pass over any
+// that would print more dates than the limit.
+pub fn best_monthly(
+  days: [DayNumber],
+  needed: Set<DayNumber>,
+  wanted: Set<DayNumber>,
+  limit: Int,
+) -> Schedule? {
+  proved require is_ascending(days)
+
+  claim if result is some(schedule) { schedule.is_tidy() and schedule.covers(needed, days) }
+
+  choice = try best_choice(days, needed, wanted, limit)
+  rhythm = Rhythm { pattern: :monthly(choice.month_day), step: choice.step }
+  fit(days, rhythm, choice.between_steps(days)).trimmed_to(needed)
+}
+
 // Returns the choice that gives the needed days with a run and the fewest dates, if that's within
 // the limit. Runs may take in the other days, and it's better if they take in the wanted ones.
-pub fn best(
+fn best_choice(
   days: [DayNumber],
   needed: Set<DayNumber>,
   wanted: Set<DayNumber>,
@@ -49,7 +68,7 @@ pub fn best(
 }
 
 // Returns the days that are in the months between its steps.
-pub fn Choice.between_steps(self, days: [DayNumber]) -> Set<DayNumber> {
+fn Choice.between_steps(self, days: [DayNumber]) -> Set<DayNumber> {
   Set.of(days.filter(day => not @meets_in(@month_day.month_of(day))))
 }
 
@@ -92,7 +111,7 @@ fn beats_of(
   })
 }
 
-// Counts the runs that `schedules.fit` would make, apart from those that have no needed day.
+// Counts the runs that `fit` would make, apart from those that have no needed day.
 fn Choice.tally(self, all_beats: [Beat]) -> Tally {
   beats = all_beats.filter(beat => @meets_in(beat.month))
   var total = Tally {}, from = 0, skipped = 0

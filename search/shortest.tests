@@ -1,4 +1,4 @@
-import time { Date }
+import ../schedules { Rhythm, Run, daily }
 
 // The numbers count days from Monday 1 March 2027, which is 1.
 fn march(numbers: [Int]) -> List<DayNumber> { numbers.map(number => 20_877 + number) }

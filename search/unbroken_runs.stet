@@ -3,9 +3,9 @@
 // wrong.
 
 import time { DayNumber }
-import ./days_of_month { month_days }
-import ./days_of_week { weekday, weekday_sets }
-import ./schedules { Rhythm, Run, Schedule }
+import ../days_of_month { month_days }
+import ../days_of_week { weekday, weekday_sets }
+import ../schedules { Rhythm, Run, Schedule }
 
 // Returns the longest run in each rhythm that has all the usual days, and no day that isn't one of
 // these. Those with the most wanted days come first, and then those with the fewest others.
