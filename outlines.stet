@@ -10,9 +10,9 @@ import ./lines { Line, Timing }
 import ./schedules { Schedule, is_ascending }
 import ./search/fitting { max_skipped_in_a_row }
 import ./search/monthly_patterns { best_monthly }
-import ./search/shortest { describe, gives_way }
+import ./search/shortest { gives_way, shortest_schedule, shortest_without_weekly_extras }
 import ./search/unbroken_runs
-import ./search/weekly_patterns { describe_weekly }
+import ./search/weekly_patterns { weekly_with_extras }
 
 // How an exception's start compares with the usual one that it replaces. `days_later` is 1 or -1 if
 // the difference takes it across midnight.
@@ -208,7 +208,7 @@ fn replacement(slot: Slot, days: [DayNumber], shift: Shift, one_by_one: Bool) ->
 fn row_dates(days: [DayNumber], one_by_one: Bool) -> Schedule {
   proved require is_ascending(days)
 
-  if one_by_one { schedules.list(days) } else { describe(days, may_have_extras: false) }
+  if one_by_one { schedules.list(days) } else { shortest_without_weekly_extras(days) }
 }
 
 fn addition(slot: Slot, days: [DayNumber]) -> Departure {
@@ -220,7 +220,7 @@ fn addition(slot: Slot, days: [DayNumber]) -> Departure {
     and not result.dates.is_empty()
   claim result.replaced is none
 
-  Departure { slot, dates: describe(days), replaced: none }
+  Departure { slot, dates: shortest_schedule(days), replaced: none }
 }
 
 // Sessions that are further from the usual time than a clock change could put them are only taken
@@ -303,9 +303,9 @@ fn shortest_headline(
   claim result.is_tidy() and result.covers(usual_days, days)
 
   weekdays = Set.of(usual_days.map(day => weekday(day)))
-  wide = describe_weekly(days, usual_days).trimmed_to(usual_days)
+  wide = weekly_with_extras(days, usual_days).trimmed_to(usual_days)
   on_usual_weekdays = days.filter(day => weekdays.has(weekday(day)))
-  narrow = describe_weekly(on_usual_weekdays, usual_days).trimmed_to(usual_days)
+  narrow = weekly_with_extras(on_usual_weekdays, usual_days).trimmed_to(usual_days)
   weekly = if narrow.length() < wide.length() { narrow } else { wide }
   if monthly_headline(days, usual_days, wanted, weekly) is some(monthly) { return monthly }
 
@@ -337,7 +337,8 @@ fn monthly_headline(
   gained = if is_the_series { days_only_in(monthly, weekly) } else { List<DayNumber>() }
 
   // A day that only one of them takes in comes after "Also" under the other, and counts against it.
-  more_in_rows = describe(dropped).dates_printed() - describe(gained).dates_printed()
+  more_in_rows =
+    shortest_schedule(dropped).dates_printed() - shortest_schedule(gained).dates_printed()
   if gives_way(weekly, more_dates + more_in_rows) { monthly } else { none }
 }
 

@@ -3,7 +3,7 @@ import ./clocks { End }
 import ./days_of_month { month_days }
 import ./reader
 import ./samples { day, hour }
-import ./search/shortest { describe }
+import ./search/shortest { shortest_schedule }
 
 test signed_offset {
   0       => "+0"
@@ -34,7 +34,7 @@ test "a twelve-hour clock calls midnight and noon 12" {
 }
 
 fn worded(wording: Wording, dates: [Str]) -> Text {
-  wording.schedule(describe(dates.map(text => day(text).day_number())))
+  wording.schedule(shortest_schedule(dates.map(text => day(text).day_number())))
 }
 
 test "a list of dates gives each year once" {

@@ -7,15 +7,16 @@ import ../schedules { Rhythm, Run, Schedule, is_ascending }
 // After a longer gap, it takes fewer dates to end the run and start another.
 pub const max_skipped_in_a_row = 2
 
-// Any days that are passed over are listed, and don't end a run.
-pub fn fit(days: [DayNumber], rhythm: Rhythm, passed_over: Set<DayNumber> = Set()) -> Schedule {
+// An extra is a day that falls between a run's steps. Any of these days would end the run there,
+// unless it's among the extras that are given. Those are listed instead, and the run goes on.
+pub fn fit(days: [DayNumber], rhythm: Rhythm, extras: Set<DayNumber> = Set()) -> Schedule {
   proved require is_ascending(days) and rhythm.is_sayable()
 
   claim result.has_exactly(days) and result.is_tidy()
 
   var schedule = Schedule { rhythm }
-  schedule.others = days.filter(day => not admits(rhythm, day, passed_over))
-  candidates = days.filter(day => admits(rhythm, day, passed_over))
+  schedule.others = days.filter(day => not admits(rhythm, day, extras))
+  candidates = days.filter(day => admits(rhythm, day, extras))
 
   var from = 0
   while from < candidates.size {
@@ -55,8 +56,8 @@ pub fn fit(days: [DayNumber], rhythm: Rhythm, passed_over: Set<DayNumber> = Set(
 // Whether a run of this many days prints fewer dates than a list of them.
 pub fn is_worth_a_run(count: Int, skipped: Int) -> Bool { 2 + skipped < count }
 
-fn admits(rhythm: Rhythm, day: DayNumber, passed_over: Set<DayNumber>) -> Bool {
-  rhythm.pattern.has(day) and not passed_over.has(day)
+fn admits(rhythm: Rhythm, day: DayNumber, extras: Set<DayNumber>) -> Bool {
+  rhythm.pattern.has(day) and not extras.has(day)
 }
 
 // Returns the longest run that these days begin with, and how many of them it has.

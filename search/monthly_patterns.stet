@@ -9,8 +9,12 @@ import ./fitting { fit, is_worth_a_run, max_skipped_in_a_row }
 
 type MonthlyStep = Int where 1 <= it <= 6
 
-// With a phase, runs only meet in the months that leave that remainder when divided by the step.
-data Choice { month_day: MonthDay, step: MonthlyStep, phase: Int? }
+// Which of a pattern's days are taken for extras. If they're `:out_of_step_with` a month, they're
+// those in each month that isn't a whole number of steps from that one.
+type Extras = no_days | out_of_step_with(Int)
+
+// One way to make monthly runs of some days.
+data Choice { month_day: MonthDay, step: MonthlyStep, extras: Extras }
 
 // One of the days that a pattern has. `nth` counts the pattern's earlier days in its month.
 data Beat { month: Int, nth: Int, is_needed: Bool, is_wanted: Bool }
@@ -33,7 +37,7 @@ pub fn best_monthly(
 
   choice = try best_choice(days, needed, wanted, limit)
   rhythm = Rhythm { pattern: :monthly(choice.month_day), step: choice.step }
-  fit(days, rhythm, choice.between_steps(days)).trimmed_to(needed)
+  fit(days, rhythm, choice.extras_between_steps(days)).trimmed_to(needed)
 }
 
 // Returns the choice that gives the needed days with a run and the fewest dates, if that's within
@@ -67,12 +71,13 @@ fn best_choice(
   ranked.min_by(((rank, _)) => rank)?.1
 }
 
-// Returns the days that are in the months between its steps.
-fn Choice.between_steps(self, days: [DayNumber]) -> Set<DayNumber> {
-  Set.of(days.filter(day => not @meets_in(@month_day.month_of(day))))
+fn Choice.extras_between_steps(self, days: [DayNumber]) -> Set<DayNumber> {
+  Set.of(days.filter(day => @has_extras_in(@month_day.month_of(day))))
 }
 
-fn Choice.meets_in(self, month: Int) -> Bool { @phase is none or @phase == month % @step }
+fn Choice.has_extras_in(self, month: Int) -> Bool {
+  @extras is :out_of_step_with(anchor) and month % @step != anchor
+}
 
 // It stops as soon as it knows, so that a long daily or weekly series costs next to nothing.
 fn misses_more_than(limit: Int, month_day: MonthDay, days: Set<DayNumber>) -> Bool {
@@ -85,13 +90,15 @@ fn misses_more_than(limit: Int, month_day: MonthDay, days: Set<DayNumber>) -> Bo
   false
 }
 
-// Each step is tried on all the months, so that a series can slip by one, and then in each phase,
-// so that an extra date between its steps doesn't end a run.
+// Each step is tried without extras, so that a series can slip by a month, and then from each month
+// that it could be counted from, so that an extra doesn't end a run.
 fn choices_for(month_day: MonthDay) -> List<Choice> {
-  var all: List<Choice> = [Choice { month_day, step: 1, phase: none }]
+  var all: List<Choice> = [Choice { month_day, step: 1, extras: :no_days }]
   for step in 2..=6 {
-    all.push(Choice { month_day, step, phase: none })
-    for phase in 0..step { all.push(Choice { month_day, step, phase }) }
+    all.push(Choice { month_day, step, extras: :no_days })
+    for anchor in 0..step {
+      all.push(Choice { month_day, step, extras: :out_of_step_with(anchor) })
+    }
   }
 
   all
@@ -113,7 +120,7 @@ fn beats_of(
 
 // Counts the runs that `fit` would make, apart from those that have no needed day.
 fn Choice.tally(self, all_beats: [Beat]) -> Tally {
-  beats = all_beats.filter(beat => @meets_in(beat.month))
+  beats = all_beats.filter(beat => not @has_extras_in(beat.month))
   var total = Tally {}, from = 0, skipped = 0
   for at, beat in beats {
     if beats.get(at + 1) is some(next) and @skips_between(beat, next) is some(skips) {

@@ -10,7 +10,7 @@ test "a tally is true of the runs that are then made" (seed: u64, month_day: Mon
 
   for choice in choices_for(month_day) {
     rhythm = Rhythm { pattern: :monthly(month_day), step: choice.step }
-    var made = fit(days, rhythm, choice.between_steps(days)).trimmed_to(needed)
+    var made = fit(days, rhythm, choice.extras_between_steps(days)).trimmed_to(needed)
     made.others.clear()
     expect choice.tally(beats_of(month_day, days, needed, wanted)) == Tally {
       printed: made.dates_printed(),

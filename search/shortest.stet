@@ -3,20 +3,39 @@
 import time { DayNumber }
 import ../schedules { Schedule, is_ascending }
 import ./monthly_patterns { best_monthly }
-import ./weekly_patterns { best_fit, describe_weekly }
+import ./weekly_patterns { weekly_with_extras, weekly_without_extras }
 
-// Returns the shortest schedule that it can find for these days. If they may have extras, a run
-// every few weeks goes on past a day between its steps.
-pub fn describe(days: [DayNumber], may_have_extras: Bool = true) -> Schedule {
+// Returns the shortest schedule that it can find for these days.
+pub fn shortest_schedule(days: [DayNumber]) -> Schedule {
   proved require is_ascending(days)
 
   claim result.has_exactly(days) and result.is_tidy()
   claim if days.size > 0 { not result.is_empty() }
 
   needed = Set.of(days)
-  weekly = if may_have_extras { describe_weekly(days, needed) } else { best_fit(days) }
-  monthly = best_monthly(days, needed, Set(), weekly.dates_printed()) else return weekly
-  if gives_way(weekly, monthly.dates_printed() - weekly.dates_printed()) { monthly } else { weekly }
+  weekly = weekly_with_extras(days, needed)
+  better_monthly(days, needed, weekly) else weekly
+}
+
+// Does the same, except that a run every few weeks ends at a day between its steps.
+pub fn shortest_without_weekly_extras(days: [DayNumber]) -> Schedule {
+  proved require is_ascending(days)
+
+  claim result.has_exactly(days) and result.is_tidy()
+  claim if days.size > 0 { not result.is_empty() }
+
+  weekly = weekly_without_extras(days)
+  better_monthly(days, Set.of(days), weekly) else weekly
+}
+
+// Returns a monthly schedule for these days, if there's one that should replace the weekly one.
+fn better_monthly(days: [DayNumber], needed: Set<DayNumber>, weekly: Schedule) -> Schedule? {
+  proved require is_ascending(days)
+
+  claim if result is some(monthly) { monthly.is_tidy() and monthly.covers(needed, days) }
+
+  monthly = try best_monthly(days, needed, Set(), weekly.dates_printed())
+  if gives_way(weekly, monthly.dates_printed() - weekly.dates_printed()) { monthly } else { none }
 }
 
 // Whether a weekly schedule should be replaced by a monthly one that prints this many more dates.

@@ -19,7 +19,7 @@ pub fn runs_through(
 
   available = Set.of(days)
   var ranked = List<((Int, Int), Schedule)>()
-  for rhythm in rhythms_to_try(usual, days.size) {
+  for rhythm in rhythms_spanning(usual, days.size) {
     if not usual.all(day => rhythm.reaches(usual[0], day)) { continue }
     last = furthest(rhythm, usual[0], 1, available)
     if last < usual[usual.size - 1] { continue }
@@ -34,7 +34,7 @@ pub fn runs_through(
 }
 
 // Returns every rhythm that could get from the first usual day to the last in this many days.
-fn rhythms_to_try(usual: [DayNumber], most_days: Size) -> List<Rhythm> {
+fn rhythms_spanning(usual: [DayNumber], most_days: Size) -> List<Rhythm> {
   var rhythms = weekday_sets.map(weekdays => Rhythm { pattern: :weekly(weekdays), step: 1 })
 
   span = usual[usual.size - 1] - usual[0]

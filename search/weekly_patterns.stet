@@ -6,22 +6,22 @@ import ../days_of_week { weekday }
 import ../schedules { Rhythm, Schedule, daily, is_ascending }
 import ./fitting { fit }
 
-// Returns the shortest weekly schedule. In a tie, it favors one that gives the needed days best.
-pub fn describe_weekly(days: [DayNumber], needed: Set<DayNumber>) -> Schedule {
+// Returns the shortest weekly schedule, in which a run every few weeks may go on past extras.
+pub fn weekly_with_extras(days: [DayNumber], needed: Set<DayNumber>) -> Schedule {
   proved require is_ascending(days)
 
   claim result.has_exactly(days) and result.is_tidy()
   claim if days.size > 0 { not result.is_empty() }
 
-  var best = best_fit(days)
+  var best = weekly_without_extras(days)
   if best.is_unbroken() { return best }
 
   for rhythm in rhythms_with_extras(days) {
-    passed_over = between_steps(days, rhythm, needed)
-    if passed_over.is_empty() { continue }
+    extras = extras_between_steps(days, rhythm, needed)
+    if extras.is_empty() { continue }
 
     // A run goes on for as long as it can, even where ending it would be shorter.
-    schedule = fit(days, rhythm, passed_over)
+    schedule = fit(days, rhythm, extras)
     if rhythm == best.rhythm or rank(schedule, needed) < rank(best, needed) { best = schedule }
   }
 
@@ -35,7 +35,7 @@ fn rank(schedule: Schedule, needed: Set<DayNumber>) -> (Int, Int) {
 }
 
 // Returns the shortest weekly schedule that takes no day for an extra.
-pub fn best_fit(days: [DayNumber]) -> Schedule {
+pub fn weekly_without_extras(days: [DayNumber]) -> Schedule {
   proved require is_ascending(days)
 
   claim result.has_exactly(days) and result.is_tidy()
@@ -88,26 +88,30 @@ fn rhythms_with_extras(days: [DayNumber]) -> List<Rhythm> {
     .map(step => Rhythm { pattern: :weekly([weekday(alike[0])]), step })
 }
 
-// Returns the days that fall between the steps of a run in this rhythm.
-fn between_steps(days: [DayNumber], rhythm: Rhythm, needed: Set<DayNumber>) -> Set<DayNumber> {
+// Returns the days that fall between the steps of some run in this rhythm.
+fn extras_between_steps(
+  days: [DayNumber],
+  rhythm: Rhythm,
+  needed: Set<DayNumber>,
+) -> Set<DayNumber> {
   proved require is_ascending(days) and rhythm.is_sayable()
 
-  by_phase = days.group_by(day => day.floor_mod(rhythm.step)).values()
-  runs = by_phase.flat_map(in_step => fit(in_step, rhythm).runs)
+  sequences = days.group_by(day => day.floor_mod(rhythm.step)).values()
+  runs = sequences.flat_map(in_step => fit(in_step, rhythm).runs)
 
   // Where runs overlap, a day is judged by the one that saves listing the most needed days.
   ranked = runs
     .map(run => (run.skipped.size - rhythm.days_of(run).count(day => needed.has(day)), run))
     .sorted_by(((cost, run)) => (cost, run.first))
-  var judged = Set<DayNumber>(), between = Set<DayNumber>()
+  var judged = Set<DayNumber>(), extras = Set<DayNumber>()
   for (_, run) in ranked {
     for day in days[days.partition_point(each => each < run.first)..] {
       if day > run.last { break }
-      if judged.add(day) and (day - run.first) % rhythm.step != 0 { between.add(day) }
+      if judged.add(day) and (day - run.first) % rhythm.step != 0 { extras.add(day) }
     }
   }
 
-  between
+  extras
 }
 
 // Returns how far it is from each day to the one that's this many further on.
