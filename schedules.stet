@@ -12,6 +12,9 @@ pub type Pattern = weekly(List<Weekday>) | monthly(MonthDay)
 // weekly step counts days, and is either one or several whole weeks. A monthly step counts months.
 pub data Rhythm { pattern: Pattern, step: Size } where step >= 1
 
+// A series that meets less often than twice a year has no monthly phrase.
+pub const max_monthly_step = 6
+
 // Every day of a rhythm from `first` to `last`, apart from those that are skipped.
 pub data Run { first: DayNumber, last: DayNumber, skipped: List<DayNumber> = [] }
 

@@ -4,10 +4,10 @@
 
 import time { DayNumber }
 import ../days_of_month { MonthDay, month_days }
-import ../schedules { Rhythm, Schedule, is_ascending }
+import ../schedules { Rhythm, Schedule, is_ascending, max_monthly_step }
 import ./fitting { fit, is_worth_a_run, max_skipped_in_a_row }
 
-type MonthlyStep = Int where 1 <= it <= 6
+type MonthlyStep = Int where 1 <= it <= max_monthly_step
 
 // Which of a pattern's days are taken for extras. If they're `:out_of_step_with` a month, they're
 // those in each month that isn't a whole number of steps from that one.
@@ -21,6 +21,16 @@ data Beat { month: Int, nth: Int, is_needed: Bool, is_wanted: Bool }
 
 // What some runs print, and how many of the needed and the wanted days they have.
 data Tally { printed: Int = 0, needed: Int = 0, wanted: Int = 0 }
+
+// The lowest is best, and each field settles a tie in those above it.
+data Rank {
+  dates_printed: Int,    // In the schedule, and in any row for the wanted days that it leaves out.
+  wanted_left_out: Int,  // These may be calls that a clock change moved, which belong in the run.
+  form: Int,             // The plainer forms have the lower numbers.
+  step: MonthlyStep,
+}
+
+Rank is Ordered
 
 // Returns the monthly schedule that gives the needed days with the fewest dates. Its runs may take
 // in the other days, and are preferred if they take in those that are wanted. It may pass over any
@@ -52,7 +62,7 @@ fn best_choice(
 
   // A run prints two dates and has a needed day. Each that's outside its pattern is one more date.
   most_misses = min(limit - 2, needed.size - 1)
-  var ranked = List<((Int, Int, Int, Int), Choice)>()
+  var ranked = List<(Rank, Choice)>()
   for month_day in month_days {
     if misses_more_than(most_misses, month_day, needed) { continue }
 
@@ -64,10 +74,18 @@ fn best_choice(
 
       // What's left out is printed elsewhere, but a run there could give any number with two dates.
       left_out = wanted.size - runs.wanted
-      ranked.push(((printed + min(left_out, 2), left_out, month_day.form(), choice.step), choice))
+      rank = Rank {
+        dates_printed: printed + min(left_out, 2),
+        wanted_left_out: left_out,
+        form: month_day.form(),
+        step: choice.step,
+      }
+
+      ranked.push((rank, choice))
     }
   }
 
+  // In a full tie the first wins, so "last" comes before "fourth", as it does in `month_days`.
   ranked.min_by(((rank, _)) => rank)?.1
 }
 
@@ -94,7 +112,7 @@ fn misses_more_than(limit: Int, month_day: MonthDay, days: Set<DayNumber>) -> Bo
 // that it could be counted from, so that an extra doesn't end a run.
 fn choices_for(month_day: MonthDay) -> List<Choice> {
   var all: List<Choice> = [Choice { month_day, step: 1, extras: :no_days }]
-  for step in 2..=6 {
+  for step in 2..=max_monthly_step {
     all.push(Choice { month_day, step, extras: :no_days })
     for anchor in 0..step {
       all.push(Choice { month_day, step, extras: :out_of_step_with(anchor) })

@@ -5,6 +5,8 @@ import ../schedules { Schedule, is_ascending }
 import ./monthly_patterns { best_monthly }
 import ./weekly_patterns { weekly_with_extras, weekly_without_extras }
 
+const days_in_shortest_month = 28
+
 // Returns the shortest schedule that it can find for these days.
 pub fn shortest_schedule(days: [DayNumber]) -> Schedule {
   proved require is_ascending(days)
@@ -40,5 +42,8 @@ fn better_monthly(days: [DayNumber], needed: Set<DayNumber>, weekly: Schedule) -
 
 // Whether a weekly schedule should be replaced by a monthly one that prints this many more dates.
 pub fn gives_way(weekly: Schedule, more_dates: Int) -> Bool {
-  more_dates < 0 or (more_dates == 0 and not weekly.runs.is_empty() and weekly.rhythm.step >= 28)
+  // Three first Tuesdays are often 4 weeks apart, and quarterly ones 13. So if dates that are a
+  // month or more apart can be told as briefly either way, they were likelier meant as monthly.
+  has_long_step = not weekly.runs.is_empty() and weekly.rhythm.step >= days_in_shortest_month
+  more_dates < 0 or (more_dates == 0 and has_long_step)
 }

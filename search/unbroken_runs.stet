@@ -5,10 +5,16 @@
 import time { DayNumber }
 import ../days_of_month { month_days }
 import ../days_of_week { weekday, weekday_sets }
-import ../schedules { Rhythm, Run, Schedule }
+import ../schedules { Rhythm, Run, Schedule, max_monthly_step }
+
+// The lowest is best. The wanted days may be calls that a clock change moved, so a run should have
+// them. Any other session that it takes in is likelier to be another series'.
+data Rank { wanted_left_out: Int, days_taken: Int }
+
+Rank is Ordered
 
 // Returns the longest run in each rhythm that has all the usual days, and no day that isn't one of
-// these. Those with the most wanted days come first, and then those with the fewest others.
+// these. The best come first.
 pub fn runs_through(
   usual: [DayNumber],
   days: [DayNumber],
@@ -18,7 +24,7 @@ pub fn runs_through(
   if usual.size < 3 { return [] }
 
   available = Set.of(days)
-  var ranked = List<((Int, Int), Schedule)>()
+  var ranked = List<(Rank, Schedule)>()
   for rhythm in rhythms_spanning(usual, days.size) {
     if not usual.all(day => rhythm.reaches(usual[0], day)) { continue }
     last = furthest(rhythm, usual[0], 1, available)
@@ -26,7 +32,8 @@ pub fn runs_through(
 
     run = Run { first: furthest(rhythm, usual[0], -1, available), last }
     taken = rhythm.days_of(run)
-    rank = (-taken.count(day => wanted.has(day)), taken.size)
+    left_out = wanted.size - taken.count(day => wanted.has(day))
+    rank = Rank { wanted_left_out: left_out, days_taken: taken.size }
     ranked.push((rank, Schedule { rhythm, runs: [run] }))
   }
 
@@ -45,7 +52,7 @@ fn rhythms_spanning(usual: [DayNumber], most_days: Size) -> List<Rhythm> {
   }
 
   for month_day in month_days.filter(each => each.has(usual[0])) {
-    for step in 1..=6 { rhythms.push(Rhythm { pattern: :monthly(month_day), step }) }
+    for step in 1..=max_monthly_step { rhythms.push(Rhythm { pattern: :monthly(month_day), step }) }
   }
 
   rhythms

@@ -6,6 +6,12 @@ import ../days_of_week { weekday }
 import ../schedules { Rhythm, Schedule, daily, is_ascending }
 import ./fitting { fit }
 
+// The lowest is best. A headline is trimmed to its needed days once it's chosen, so a tie goes to
+// the schedule that will then be shorter.
+data Rank { length: Int, trimmed_length: Int }
+
+Rank is Ordered
+
 // Returns the shortest weekly schedule, in which a run every few weeks may go on past extras.
 pub fn weekly_with_extras(days: [DayNumber], needed: Set<DayNumber>) -> Schedule {
   proved require is_ascending(days)
@@ -28,10 +34,10 @@ pub fn weekly_with_extras(days: [DayNumber], needed: Set<DayNumber>) -> Schedule
   best
 }
 
-fn rank(schedule: Schedule, needed: Set<DayNumber>) -> (Int, Int) {
+fn rank(schedule: Schedule, needed: Set<DayNumber>) -> Rank {
   proved require schedule.is_tidy()
 
-  (schedule.length(), schedule.trimmed_to(needed).length())
+  Rank { length: schedule.length(), trimmed_length: schedule.trimmed_to(needed).length() }
 }
 
 // Returns the shortest weekly schedule that takes no day for an extra.
