@@ -1,9 +1,10 @@
 // Puts places that agree on one line, and finds each line's usual time and its exceptions.
 
-import time { Date }
+import time { Date, DayNumber }
 import zone { OffsetSeconds, Zone }
 import ./clocks { LocalOccurrence, Slot, agree_on, states_to_all }
 import ./input { Occurrence, Place }
+import ./schedules { is_ascending }
 
 // A slot, and the local dates on which an occurrence starts in it. The dates are in order.
 pub data Timing { slot: Slot, dates: List<Date> }
@@ -134,7 +135,20 @@ fn dates_of(locals: [LocalOccurrence]) -> List<Date> {
   dates
 }
 
+pub fn days_of(timing: Timing) -> List<DayNumber> {
+  proved require timing.is_in_order()
+
+  claim is_ascending(result)
+  claim every day: DayNumber { result.has(day) == falls_on(timing, day) }
+
+  timing.dates.map(date => date.day_number())
+}
+
 // The claims are written in terms of these definitions, which are never compiled.
+
+pub spec fn falls_on(timing: Timing, day: Int) -> Bool {
+  any date in timing.dates { date.day_number() == day }
+}
 
 pub spec fn agree(occurrences: [Occurrence], a: Zone, b: Zone) -> Bool {
   every each in occurrences { agree_on(each, a, b) }

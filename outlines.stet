@@ -1,22 +1,15 @@
-// Decides how a line is told. Its headline gives the series at the usual time, and each exception
+// Builds the rows of a line. Its headline gives the series at the usual time, and each exception
 // either takes the place of some of those dates or comes as well as them.
 
 import time { Date, DayNumber }
 import zone { Zone }
 import ./clocks { Slot, states_to_all }
-import ./days_of_week { weekday }
+import ./headlines { choose_headline }
 import ./input { Occurrence }
-import ./lines { Line, Timing }
+import ./lines { Line, Timing, days_of, falls_on }
 import ./schedules { Schedule, is_ascending }
-import ./search/fitting { max_skipped_in_a_row }
-import ./search/monthly_patterns { best_monthly }
-import ./search/shortest { gives_way, shortest_schedule, shortest_without_weekly_extras }
-import ./search/unbroken_runs
-import ./search/weekly_patterns { weekly_with_extras }
-
-// How an exception's start compares with the usual one that it replaces. `days_later` is 1 or -1 if
-// the difference takes it across midnight.
-pub data Shift { seconds_later: Int, days_later: Int }
+import ./search/shortest { shortest_schedule, shortest_without_weekly_extras }
+import ./shifts { Shift, could_replace, distance, replaceable_by, shift_between }
 
 // The dates of the headline that a departure takes the place of.
 pub data Replaced { dates: Schedule, shift: Shift }
@@ -26,12 +19,6 @@ pub data Departure { slot: Slot, dates: Schedule, replaced: Replaced? }
 
 // Every date and time that a line is told with, so that wording it involves no more decisions.
 pub data Outline { headline: Schedule, usual: Slot, departures: List<Departure> }
-
-const seconds_in_day = 86_400
-
-// Clock changes move a call by a few hours at most. A session that's further off is likelier to be
-// another series', and if it did move, it reads better as another time on its own day.
-const max_seconds_moved_by_clocks = 6 * 3600
 
 pub fn outline(line: Line) -> Outline {
   proved require line.has_commonest_as_usual()
@@ -149,8 +136,6 @@ fn choose_stand_ins(line: Line, vacant: Set<DayNumber>) -> Map<DayNumber, Size> 
   stand_ins
 }
 
-fn distance(usual: Slot, other: Slot) -> Int { shift_between(usual, other).seconds_later.abs() }
-
 // Returns the days on which the exception at this position is a stand-in, and then the rest.
 fn split_days(
   days: [DayNumber],
@@ -223,173 +208,6 @@ fn addition(slot: Slot, days: [DayNumber]) -> Departure {
   Departure { slot, dates: shortest_schedule(days), replaced: none }
 }
 
-// Sessions that are further from the usual time than a clock change could put them are only taken
-// for calls that moved if there's no unbroken run without them.
-fn choose_headline(line: Line, usual_days: Set<DayNumber>) -> Schedule {
-  proved require line.has_commonest_as_usual()
-
-  claim result.is_tidy()
-  claim every day: DayNumber {
-    if usual_days.has(day) {
-      result.has(day)
-    } else if result.has(day) {
-      result.has_in_a_run(day)
-        and any timing in line.exceptions { could_replace(timing, line.usual.slot, day) }
-    }
-  }
-
-  near = line.exceptions
-    .filter(timing => distance(line.usual.slot, timing.slot) <= max_seconds_moved_by_clocks)
-    .flat_map(timing => replaceable_by(timing, line.usual.slot))
-  replaceable = line.exceptions.flat_map(timing => replaceable_by(timing, line.usual.slot))
-  prove every day in replaceable {
-    any timing in line.exceptions { could_replace(timing, line.usual.slot, day) }
-  }
-
-  // Of two runs, the better may be the one with the calls that clock changes moved.
-  wanted = Set.of(near.filter(day => not usual_days.has(day)))
-  days = merge(replaceable, usual_days)
-  near_days = days.filter(day => usual_days.has(day) or wanted.has(day))
-  headline = headline_among(near_days, usual_days, wanted)
-  if headline.is_unbroken() or near_days.size == days.size { return headline }
-  headline_among(days, usual_days, wanted)
-}
-
-// The shortest headline for all these days may be another series', or a blend of two. So it gives
-// way to any series among them that has the usual days, and is one unbroken run by itself.
-fn headline_among(
-  days: [DayNumber],
-  usual_days: Set<DayNumber>,
-  wanted: Set<DayNumber>,
-) -> Schedule {
-  proved require is_ascending(days)
-
-  claim result.is_tidy() and result.covers(usual_days, days)
-
-  shortest = shortest_headline(days, usual_days, wanted)
-  if shortest.is_unbroken() or days.size == usual_days.size { return shortest }
-
-  for series in unbroken_runs.runs_through(merge([], usual_days), days, wanted) {
-    taken = Set.of(series.days())
-    own_days = days.filter(day => usual_days.has(day) or taken.has(day))
-    alone = shortest_headline(own_days, usual_days, wanted.intersection(taken))
-    if alone.is_unbroken() {
-      return if only_goes_further(shortest, alone) { shortest } else { alone }
-    }
-  }
-
-  shortest
-}
-
-// Whether the headline is one run that skips nothing during the series. Calls beyond a break may be
-// the same series after a clock change, but not if it takes more skips than calls to reach them.
-fn only_goes_further(headline: Schedule, series: Schedule) -> Bool {
-  [run] = headline.runs else return false
-  gained = headline.days().size - series.days().size
-  headline.others.is_empty()
-    and run.skipped.size <= max(gained, max_skipped_in_a_row)
-    and not run.skipped.any(day => series.runs.any(own => own.first <= day <= own.last))
-}
-
-// Exceptions may be part of the usual series, or a series of their own on other weekdays. This
-// tries both readings and keeps the shorter, unless a monthly pattern does better.
-fn shortest_headline(
-  days: [DayNumber],
-  usual_days: Set<DayNumber>,
-  wanted: Set<DayNumber>,
-) -> Schedule {
-  proved require is_ascending(days)
-
-  claim result.is_tidy() and result.covers(usual_days, days)
-
-  weekdays = Set.of(usual_days.map(day => weekday(day)))
-  wide = weekly_with_extras(days, usual_days).trimmed_to(usual_days)
-  on_usual_weekdays = days.filter(day => weekdays.has(weekday(day)))
-  narrow = weekly_with_extras(on_usual_weekdays, usual_days).trimmed_to(usual_days)
-  weekly = if narrow.length() < wide.length() { narrow } else { wide }
-  if monthly_headline(days, usual_days, wanted, weekly) is some(monthly) { return monthly }
-
-  // A stray session can stretch a run until it's no use, so the usual days are also tried alone.
-  if days.size == usual_days.size { return weekly }
-  monthly_headline(days.filter(day => usual_days.has(day)), usual_days, wanted, weekly) else weekly
-}
-
-// Returns a monthly headline from among these days, if there's one that should replace the weekly.
-fn monthly_headline(
-  days: [DayNumber],
-  usual_days: Set<DayNumber>,
-  wanted: Set<DayNumber>,
-  weekly: Schedule,
-) -> Schedule? {
-  proved require is_ascending(days)
-
-  claim if result is some(headline) { headline.is_tidy() and headline.covers(usual_days, days) }
-
-  // At worst, the weekly one leaves each of the days that it lacks to be listed.
-  limit = weekly.dates_printed() + max(days.size - weekly.days().size, 0)
-  monthly = try best_monthly(days, usual_days, wanted, limit)
-  more_dates = monthly.dates_printed() - weekly.dates_printed()
-  dropped = days_only_in(weekly, monthly)
-  if more_dates < 0 and not dropped.any(day => wanted.has(day)) { return monthly }
-
-  // A run that lacks most of the usual days only takes in other sessions by chance.
-  is_the_series = 2 * monthly.others.size <= usual_days.size
-  gained = if is_the_series { days_only_in(monthly, weekly) } else { List<DayNumber>() }
-
-  // A day that only one of them takes in comes after "Also" under the other, and counts against it.
-  more_in_rows =
-    shortest_schedule(dropped).dates_printed() - shortest_schedule(gained).dates_printed()
-  if gives_way(weekly, more_dates + more_in_rows) { monthly } else { none }
-}
-
-fn replaceable_by(timing: Timing, usual: Slot) -> List<DayNumber> {
-  proved require timing.is_in_order()
-
-  claim every day in result { could_replace(timing, usual, day) }
-  claim every day: DayNumber {
-    if could_replace(timing, usual, day) { result.has(day) }
-  }
-
-  shift = shift_between(usual, timing.slot)
-  days_of(timing).map(day => day - shift.days_later)
-}
-
-fn merge(replaceable: [DayNumber], usual_days: Set<DayNumber>) -> List<DayNumber> {
-  claim is_ascending(result)
-  claim every day: DayNumber {
-    result.has(day) == (usual_days.has(day) or replaceable.has(day))
-  }
-
-  var days = usual_days.keys() + replaceable
-  days.sort()
-  days.dedup()
-  days
-}
-
-fn days_only_in(schedule: Schedule, other: Schedule) -> List<DayNumber> {
-  claim is_ascending(result)
-
-  merge([], Set.of(schedule.days()).difference(Set.of(other.days())))
-}
-
-fn shift_between(usual: Slot, other: Slot) -> Shift {
-  claim result.leads(usual, other)
-
-  seconds = (other.start.time.ms_since_midnight() - usual.start.time.ms_since_midnight()) / 1000
-  crosses_midnight = seconds_in_day - seconds.abs() <= max_seconds_moved_by_clocks
-  days_later = if crosses_midnight { -seconds.sign() } else { 0 }
-  Shift { seconds_later: seconds + days_later * seconds_in_day, days_later }
-}
-
-fn days_of(timing: Timing) -> List<DayNumber> {
-  proved require timing.is_in_order()
-
-  claim is_ascending(result)
-  claim every day: DayNumber { result.has(day) == falls_on(timing, day) }
-
-  timing.dates.map(date => date.day_number())
-}
-
 // The claims are written in terms of these definitions, which are never compiled.
 
 // Whether a reader of the outline would turn up on this day in this slot.
@@ -430,10 +248,6 @@ spec fn Departure.lists_what_it_replaces(self) -> Bool {
 
 pub spec fn gives(departures: [Departure], day: DayNumber, slot: Slot) -> Bool {
   any each in departures { each.slot == slot and each.dates.has(day) }
-}
-
-pub spec fn falls_on(timing: Timing, day: Int) -> Bool {
-  any date in timing.dates { date.day_number() == day }
 }
 
 // Whether the headline's dates that aren't crossed out are just the usual timing's, and the
@@ -532,14 +346,6 @@ pub spec fn moves_to(from: Schedule, days_later: Int, to: Schedule) -> Bool {
     }
 }
 
-// Whether the shift takes one slot's start to the other's, and only goes to another day if it's
-// short.
-pub spec fn Shift.leads(self, usual: Slot, other: Slot) -> Bool {
-  gap = (other.start.time.ms_since_midnight() - usual.start.time.ms_since_midnight()) / 1000
-  @seconds_later == gap + 86_400 * @days_later
-    and (@days_later == 0 or -6 * 3600 <= @seconds_later <= 6 * 3600)
-}
-
 // Whether these departures are tidy, and between them give just the line's first few exceptions.
 spec fn splits(line: Line, done: Int, replacements: [Departure], additions: [Departure]) -> Bool {
   0 <= done <= line.exceptions.size
@@ -568,11 +374,6 @@ spec fn are_parts_of(line: Line, done: Int, departures: [Departure]) -> Bool {
       and (any j in 0..done { each.is_part_of(line.exceptions[j]) })
       and every j in 0..i { each.is_apart_from(departures[j]) }
   }
-}
-
-// Whether one of the timing's occurrences could take the place of a usual one on this day.
-spec fn could_replace(timing: Timing, usual: Slot, day: DayNumber) -> Bool {
-  falls_on(timing, day + shift_between(usual, timing.slot).days_later)
 }
 
 // Someone who follows the outline does just what they would if they followed the line.
