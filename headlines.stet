@@ -4,10 +4,11 @@ import time { DayNumber }
 import ./days_of_week { weekday }
 import ./lines { Line }
 import ./schedules { Schedule, is_ascending }
+import ./search/candidates { Candidates }
 import ./search/fitting { max_skipped_in_a_row }
 import ./search/monthly_patterns { best_monthly }
 import ./search/shortest { gives_way, shortest_schedule }
-import ./search/unbroken_runs
+import ./search/unbroken_runs { runs_through_usual_days }
 import ./search/weekly_patterns { weekly_with_extras }
 import ./shifts { could_replace, is_near, replaceable_by }
 
@@ -34,33 +35,30 @@ pub fn choose_headline(line: Line, usual_days: Set<DayNumber>) -> Schedule {
     any timing in line.exceptions { could_replace(timing, line.usual.slot, day) }
   }
 
-  // Of two runs, the better may be the one with the calls that clock changes moved.
-  wanted = Set.of(near.filter(day => not usual_days.has(day)))
-  days = merge(replaceable, usual_days)
-  near_days = days.filter(day => usual_days.has(day) or wanted.has(day))
-  headline = headline_among(near_days, usual_days, wanted)
+  near_usual_time = Set.of(near.filter(day => not usual_days.has(day)))
+  days = in_order(usual_days.keys() + replaceable)
+  candidates = Candidates { days, usual_days, near_usual_time }
+  near_days = days.filter(day => usual_days.has(day) or near_usual_time.has(day))
+  headline = headline_among(Candidates { ..candidates, days: near_days })
   if headline.is_unbroken() or near_days.size == days.size { return headline }
-  headline_among(days, usual_days, wanted)
+  headline_among(candidates)
 }
 
 // The shortest headline for all these days may be another series', or a blend of two. So it gives
 // way to any series among them that has the usual days, and is one unbroken run by itself.
-fn headline_among(
-  days: [DayNumber],
-  usual_days: Set<DayNumber>,
-  wanted: Set<DayNumber>,
-) -> Schedule {
-  proved require is_ascending(days)
+fn headline_among(candidates: Candidates) -> Schedule {
+  proved require is_ascending(candidates.days)
 
-  claim result.is_tidy() and result.covers(usual_days, days)
+  claim result.is_tidy() and result.covers(candidates.usual_days, candidates.days)
 
-  shortest = shortest_headline(days, usual_days, wanted)
-  if shortest.is_unbroken() or days.size == usual_days.size { return shortest }
+  shortest = shortest_headline(candidates)
+  if shortest.is_unbroken() or candidates.are_all_usual() { return shortest }
 
-  for series in unbroken_runs.runs_through(merge([], usual_days), days, wanted) {
+  for series in runs_through_usual_days(candidates) {
     taken = Set.of(series.days())
-    own_days = days.filter(day => usual_days.has(day) or taken.has(day))
-    alone = shortest_headline(own_days, usual_days, wanted.intersection(taken))
+    days = candidates.days.filter(day => candidates.usual_days.has(day) or taken.has(day))
+    near_usual_time = candidates.near_usual_time.intersection(taken)
+    alone = shortest_headline(Candidates { ..candidates, days, near_usual_time })
     if alone.is_unbroken() {
       return if only_goes_further(shortest, alone) { shortest } else { alone }
     }
@@ -81,47 +79,46 @@ fn only_goes_further(headline: Schedule, series: Schedule) -> Bool {
 
 // Exceptions may be part of the usual series, or a series of their own on other weekdays. This
 // tries both readings and keeps the shorter, unless a monthly pattern does better.
-fn shortest_headline(
-  days: [DayNumber],
-  usual_days: Set<DayNumber>,
-  wanted: Set<DayNumber>,
-) -> Schedule {
-  proved require is_ascending(days)
+fn shortest_headline(candidates: Candidates) -> Schedule {
+  proved require is_ascending(candidates.days)
 
-  claim result.is_tidy() and result.covers(usual_days, days)
+  claim result.is_tidy() and result.covers(candidates.usual_days, candidates.days)
 
+  Candidates { days, usual_days, .. } = candidates
   weekdays = Set.of(usual_days.map(day => weekday(day)))
   wide = weekly_with_extras(days, usual_days).trimmed_to(usual_days)
   on_usual_weekdays = days.filter(day => weekdays.has(weekday(day)))
   narrow = weekly_with_extras(on_usual_weekdays, usual_days).trimmed_to(usual_days)
   weekly = if narrow.length() < wide.length() { narrow } else { wide }
-  if monthly_headline(days, usual_days, wanted, weekly) is some(monthly) { return monthly }
+  if monthly_headline(candidates, weekly) is some(monthly) { return monthly }
 
   // A stray session can stretch a run until it's no use, so the usual days are also tried alone.
-  if days.size == usual_days.size { return weekly }
-  monthly_headline(days.filter(day => usual_days.has(day)), usual_days, wanted, weekly) else weekly
+  if candidates.are_all_usual() { return weekly }
+  monthly_headline(
+    Candidates { ..candidates, days: days.filter(day => usual_days.has(day)) },
+    weekly,
+  ) else weekly
 }
 
 // Returns a monthly headline from among these days, if there's one that should replace the weekly.
-fn monthly_headline(
-  days: [DayNumber],
-  usual_days: Set<DayNumber>,
-  wanted: Set<DayNumber>,
-  weekly: Schedule,
-) -> Schedule? {
-  proved require is_ascending(days)
+fn monthly_headline(candidates: Candidates, weekly: Schedule) -> Schedule? {
+  proved require is_ascending(candidates.days)
 
-  claim if result is some(headline) { headline.is_tidy() and headline.covers(usual_days, days) }
+  claim if result is some(headline) {
+    headline.is_tidy() and headline.covers(candidates.usual_days, candidates.days)
+  }
 
   // At worst, the weekly one leaves each of the days that it lacks to be listed.
-  limit = weekly.dates_printed() + max(days.size - weekly.days().size, 0)
-  monthly = try best_monthly(days, usual_days, wanted, limit)
+  limit = weekly.dates_printed() + max(candidates.days.size - weekly.days().size, 0)
+  monthly = try best_monthly(candidates, limit)
   more_dates = monthly.dates_printed() - weekly.dates_printed()
   dropped = days_only_in(weekly, monthly)
-  if more_dates < 0 and not dropped.any(day => wanted.has(day)) { return monthly }
+  if more_dates < 0 and not dropped.any(day => candidates.near_usual_time.has(day)) {
+    return monthly
+  }
 
   // A run that lacks most of the usual days only takes in other sessions by chance.
-  is_the_series = 2 * monthly.others.size <= usual_days.size
+  is_the_series = 2 * monthly.others.size <= candidates.usual_days.size
   gained = if is_the_series { days_only_in(monthly, weekly) } else { List<DayNumber>() }
 
   // A day that only one of them takes in comes after "Also" under the other, and counts against it.
@@ -130,20 +127,18 @@ fn monthly_headline(
   if gives_way(weekly, more_dates + more_in_rows) { monthly } else { none }
 }
 
-fn merge(replaceable: [DayNumber], usual_days: Set<DayNumber>) -> List<DayNumber> {
-  claim is_ascending(result)
-  claim every day: DayNumber {
-    result.has(day) == (usual_days.has(day) or replaceable.has(day))
-  }
-
-  var days = usual_days.keys() + replaceable
-  days.sort()
-  days.dedup()
-  days
-}
-
 fn days_only_in(schedule: Schedule, other: Schedule) -> List<DayNumber> {
   claim is_ascending(result)
 
-  merge([], Set.of(schedule.days()).difference(Set.of(other.days())))
+  in_order(Set.of(schedule.days()).difference(Set.of(other.days())).into_list())
+}
+
+// Sorts some days, and drops any that are repeated.
+fn in_order(take days: List<DayNumber>) -> List<DayNumber> {
+  claim is_ascending(result)
+  claim every day: DayNumber { result.has(day) == (old days).has(day) }
+
+  days.sort()
+  days.dedup()
+  days
 }

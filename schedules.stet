@@ -26,23 +26,23 @@ pub const daily = Rhythm { pattern: :weekly(whole_week), step: 1 }
 // Gives the days one by one.
 pub fn list(days: [DayNumber]) -> Schedule { Schedule { rhythm: daily, others: days } }
 
-// Keeps the needed days, and the others that share a run with them. Naming any other would only
+// Keeps the usual days, and the others that share a run with them. Naming any other would only
 // make the reader cross it out again.
-pub fn Schedule.trimmed_to(self, needed: Set<DayNumber>) -> Schedule {
+pub fn Schedule.trimmed_to(self, usual_days: Set<DayNumber>) -> Schedule {
   proved require @is_tidy()
 
   claim result.is_tidy()
   claim every day: DayNumber {
-    if needed.has(day) {
+    if usual_days.has(day) {
       result.has(day) == @has(day)
     } else if result.has(day) {
       result.has_in_a_run(day) and @has(day)
     }
   }
 
-  runs = @runs.filter(run => @rhythm.days_of(run).any(day => needed.has(day)))
+  runs = @runs.filter(run => @rhythm.days_of(run).any(day => usual_days.has(day)))
   prove every run in runs { @runs.has(run) }
-  Schedule { rhythm: @rhythm, runs, others: @others.filter(day => needed.has(day)) }
+  Schedule { rhythm: @rhythm, runs, others: @others.filter(day => usual_days.has(day)) }
 }
 
 pub fn Pattern.has(self, day: DayNumber) -> Bool {
@@ -138,10 +138,10 @@ pub spec fn Schedule.has_exactly(self, days: [DayNumber]) -> Bool {
   every day: DayNumber { @has(day) == days.has(day) }
 }
 
-// Whether it has all those of the days that are needed, and only has others of them in a run.
-pub spec fn Schedule.covers(self, needed: Set<DayNumber>, days: [DayNumber]) -> Bool {
+// Whether it has all those of the days that are usual, and only has others of them in a run.
+pub spec fn Schedule.covers(self, usual_days: Set<DayNumber>, days: [DayNumber]) -> Bool {
   every day: DayNumber {
-    if needed.has(day) {
+    if usual_days.has(day) {
       @has(day) == days.has(day)
     } else if @has(day) {
       @has_in_a_run(day) and days.has(day)

@@ -5,6 +5,7 @@
 import time { DayNumber }
 import ../days_of_month { MonthDay, month_days }
 import ../schedules { Rhythm, Schedule, is_ascending, max_monthly_step }
+import ./candidates { Candidates }
 import ./fitting { fit, is_worth_a_run, max_skipped_in_a_row }
 
 type MonthlyStep = Int where 1 <= it <= max_monthly_step
@@ -17,70 +18,54 @@ type Extras = no_days | out_of_step_with(Int)
 data Choice { month_day: MonthDay, step: MonthlyStep, extras: Extras }
 
 // One of the days that a pattern has. `nth` counts the pattern's earlier days in its month.
-data Beat { month: Int, nth: Int, is_needed: Bool, is_wanted: Bool }
+data Beat { month: Int, nth: Int, is_usual: Bool, is_near_usual_time: Bool }
 
-// What some runs print, and how many of the needed and the wanted days they have.
-data Tally { printed: Int = 0, needed: Int = 0, wanted: Int = 0 }
+// How many dates some runs print, and how many of each kind of candidate they have.
+data Tally { printed: Int = 0, usual_days: Int = 0, near_usual_time: Int = 0 }
 
 // The lowest is best, and each field settles a tie in those above it.
 data Rank {
-  dates_printed: Int,    // In the schedule, and in any row for the wanted days that it leaves out.
-  wanted_left_out: Int,  // These may be calls that a clock change moved, which belong in the run.
-  form: Int,             // The plainer forms have the lower numbers.
+  dates_printed: Int,  // In the schedule, and in any row for the days that are left out.
+  left_out: Int,       // Days near the usual time, which may be calls that a clock change moved.
+  form: Int,           // The plainer forms have the lower numbers.
   step: MonthlyStep,
 }
 
 Rank is Ordered
 
-// Returns the monthly schedule that gives the needed days with the fewest dates. Its runs may take
-// in the other days, and are preferred if they take in those that are wanted. It may pass over any
-// that would print more dates than the limit.
-pub fn best_monthly(
-  days: [DayNumber],
-  needed: Set<DayNumber>,
-  wanted: Set<DayNumber>,
-  limit: Int,
-) -> Schedule? {
-  proved require is_ascending(days)
+// Returns the best monthly schedule that has a run, of those that print at most this many dates.
+pub fn best_monthly(candidates: Candidates, limit: Int) -> Schedule? {
+  proved require is_ascending(candidates.days)
 
-  claim if result is some(schedule) { schedule.is_tidy() and schedule.covers(needed, days) }
+  claim if result is some(schedule) {
+    schedule.is_tidy() and schedule.covers(candidates.usual_days, candidates.days)
+  }
 
-  choice = try best_choice(days, needed, wanted, limit)
+  choice = try best_choice(candidates, limit)
   rhythm = Rhythm { pattern: :monthly(choice.month_day), step: choice.step }
-  fit(days, rhythm, choice.extras_between_steps(days)).trimmed_to(needed)
+  extras = choice.extras_between_steps(candidates.days)
+  fit(candidates.days, rhythm, extras).trimmed_to(candidates.usual_days)
 }
 
-// Returns the choice that gives the needed days with a run and the fewest dates, if that's within
-// the limit. Runs may take in the other days, and it's better if they take in the wanted ones.
-fn best_choice(
-  days: [DayNumber],
-  needed: Set<DayNumber>,
-  wanted: Set<DayNumber>,
-  limit: Int,
-) -> Choice? {
-  if days.size < 3 { return none }
+fn best_choice(candidates: Candidates, limit: Int) -> Choice? {
+  if candidates.days.size < 3 { return none }
 
-  // A run prints two dates and has a needed day. Each that's outside its pattern is one more date.
-  most_misses = min(limit - 2, needed.size - 1)
+  // A run prints two dates and has a usual day. Each that's outside its pattern is one more date.
+  most_misses = min(limit - 2, candidates.usual_days.size - 1)
   var ranked = List<(Rank, Choice)>()
   for month_day in month_days {
-    if misses_more_than(most_misses, month_day, needed) { continue }
+    if misses_more_than(most_misses, month_day, candidates.usual_days) { continue }
 
-    beats = beats_of(month_day, days, needed, wanted)
+    beats = beats_of(month_day, candidates)
     for choice in choices_for(month_day) {
       runs = choice.tally(beats)
-      printed = runs.printed + needed.size - runs.needed
-      if runs.needed == 0 or printed > limit { continue }
+      printed = runs.printed + candidates.usual_days.size - runs.usual_days
+      if runs.usual_days == 0 or printed > limit { continue }
 
       // What's left out is printed elsewhere, but a run there could give any number with two dates.
-      left_out = wanted.size - runs.wanted
-      rank = Rank {
-        dates_printed: printed + min(left_out, 2),
-        wanted_left_out: left_out,
-        form: month_day.form(),
-        step: choice.step,
-      }
-
+      left_out = candidates.near_usual_time.size - runs.near_usual_time
+      dates_printed = printed + min(left_out, 2)
+      rank = Rank { dates_printed, left_out, form: month_day.form(), step: choice.step }
       ranked.push((rank, choice))
     }
   }
@@ -122,21 +107,16 @@ fn choices_for(month_day: MonthDay) -> List<Choice> {
   all
 }
 
-fn beats_of(
-  month_day: MonthDay,
-  days: [DayNumber],
-  needed: Set<DayNumber>,
-  wanted: Set<DayNumber>,
-) -> List<Beat> {
-  days.filter(day => month_day.has(day)).map(day => Beat {
+fn beats_of(month_day: MonthDay, candidates: Candidates) -> List<Beat> {
+  candidates.days.filter(day => month_day.has(day)).map(day => Beat {
     month: month_day.month_of(day),
     nth: month_day.earlier_in_month(day),
-    is_needed: needed.has(day),
-    is_wanted: wanted.has(day),
+    is_usual: candidates.usual_days.has(day),
+    is_near_usual_time: candidates.near_usual_time.has(day),
   })
 }
 
-// Counts the runs that `fit` would make, apart from those that have no needed day.
+// Counts the runs that `fit` would make, apart from those that have no usual day.
 fn Choice.tally(self, all_beats: [Beat]) -> Tally {
   beats = all_beats.filter(beat => not @has_extras_in(beat.month))
   var total = Tally {}, from = 0, skipped = 0
@@ -147,10 +127,10 @@ fn Choice.tally(self, all_beats: [Beat]) -> Tally {
     }
 
     run = beats[from..at + 1]
-    if is_worth_a_run(run.size, skipped) and run.any(each => each.is_needed) {
+    if is_worth_a_run(run.size, skipped) and run.any(each => each.is_usual) {
       total.printed += 2 + skipped
-      total.needed += run.count(each => each.is_needed)
-      total.wanted += run.count(each => each.is_wanted)
+      total.usual_days += run.count(each => each.is_usual)
+      total.near_usual_time += run.count(each => each.is_near_usual_time)
     }
 
     from = at + 1

@@ -2,6 +2,7 @@
 
 import time { DayNumber }
 import ../schedules { Schedule, is_ascending }
+import ./candidates { Candidates }
 import ./monthly_patterns { best_monthly }
 import ./weekly_patterns { weekly_with_extras, weekly_without_extras }
 
@@ -14,9 +15,9 @@ pub fn shortest_schedule(days: [DayNumber]) -> Schedule {
   claim result.has_exactly(days) and result.is_tidy()
   claim if days.size > 0 { not result.is_empty() }
 
-  needed = Set.of(days)
-  weekly = weekly_with_extras(days, needed)
-  better_monthly(days, needed, weekly) else weekly
+  usual_days = Set.of(days)
+  weekly = weekly_with_extras(days, usual_days)
+  better_monthly(days, usual_days, weekly) else weekly
 }
 
 // Does the same, except that a run every few weeks ends at a day between its steps.
@@ -31,12 +32,13 @@ pub fn shortest_without_weekly_extras(days: [DayNumber]) -> Schedule {
 }
 
 // Returns a monthly schedule for these days, if there's one that should replace the weekly one.
-fn better_monthly(days: [DayNumber], needed: Set<DayNumber>, weekly: Schedule) -> Schedule? {
+fn better_monthly(days: [DayNumber], usual_days: Set<DayNumber>, weekly: Schedule) -> Schedule? {
   proved require is_ascending(days)
 
-  claim if result is some(monthly) { monthly.is_tidy() and monthly.covers(needed, days) }
+  claim if result is some(monthly) { monthly.is_tidy() and monthly.covers(usual_days, days) }
 
-  monthly = try best_monthly(days, needed, Set(), weekly.dates_printed())
+  candidates = Candidates { days, usual_days, near_usual_time: Set() }
+  monthly = try best_monthly(candidates, weekly.dates_printed())
   if gives_way(weekly, monthly.dates_printed() - weekly.dates_printed()) { monthly } else { none }
 }
 

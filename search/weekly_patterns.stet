@@ -6,14 +6,14 @@ import ../days_of_week { weekday }
 import ../schedules { Rhythm, Schedule, daily, is_ascending }
 import ./fitting { fit }
 
-// The lowest is best. A headline is trimmed to its needed days once it's chosen, so a tie goes to
+// The lowest is best. A headline is trimmed to its usual days once it's chosen, so a tie goes to
 // the schedule that will then be shorter.
 data Rank { length: Int, trimmed_length: Int }
 
 Rank is Ordered
 
 // Returns the shortest weekly schedule, in which a run every few weeks may go on past extras.
-pub fn weekly_with_extras(days: [DayNumber], needed: Set<DayNumber>) -> Schedule {
+pub fn weekly_with_extras(days: [DayNumber], usual_days: Set<DayNumber>) -> Schedule {
   proved require is_ascending(days)
 
   claim result.has_exactly(days) and result.is_tidy()
@@ -23,21 +23,23 @@ pub fn weekly_with_extras(days: [DayNumber], needed: Set<DayNumber>) -> Schedule
   if best.is_unbroken() { return best }
 
   for rhythm in rhythms_with_extras(days) {
-    extras = extras_between_steps(days, rhythm, needed)
+    extras = extras_between_steps(days, rhythm, usual_days)
     if extras.is_empty() { continue }
 
     // A run goes on for as long as it can, even where ending it would be shorter.
     schedule = fit(days, rhythm, extras)
-    if rhythm == best.rhythm or rank(schedule, needed) < rank(best, needed) { best = schedule }
+    if rhythm == best.rhythm or rank(schedule, usual_days) < rank(best, usual_days) {
+      best = schedule
+    }
   }
 
   best
 }
 
-fn rank(schedule: Schedule, needed: Set<DayNumber>) -> Rank {
+fn rank(schedule: Schedule, usual_days: Set<DayNumber>) -> Rank {
   proved require schedule.is_tidy()
 
-  Rank { length: schedule.length(), trimmed_length: schedule.trimmed_to(needed).length() }
+  Rank { length: schedule.length(), trimmed_length: schedule.trimmed_to(usual_days).length() }
 }
 
 // Returns the shortest weekly schedule that takes no day for an extra.
@@ -98,16 +100,16 @@ fn rhythms_with_extras(days: [DayNumber]) -> List<Rhythm> {
 fn extras_between_steps(
   days: [DayNumber],
   rhythm: Rhythm,
-  needed: Set<DayNumber>,
+  usual_days: Set<DayNumber>,
 ) -> Set<DayNumber> {
   proved require is_ascending(days) and rhythm.is_sayable()
 
   sequences = days.group_by(day => day.floor_mod(rhythm.step)).values()
   runs = sequences.flat_map(in_step => fit(in_step, rhythm).runs)
 
-  // Where runs overlap, a day is judged by the one that saves listing the most needed days.
+  // Where runs overlap, a day is judged by the one that saves listing the most usual days.
   ranked = runs
-    .map(run => (run.skipped.size - rhythm.days_of(run).count(day => needed.has(day)), run))
+    .map(run => (run.skipped.size - rhythm.days_of(run).count(day => usual_days.has(day)), run))
     .sorted_by(((cost, run)) => (cost, run.first))
   var judged = Set<DayNumber>(), extras = Set<DayNumber>()
   for (_, run) in ranked {
