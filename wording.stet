@@ -23,6 +23,10 @@ pub data Wording {
   current_year: Int? = none,          // 2 Mar 2027, or 2 Mar if this is 2027
 }
 
+// How one line's dates and times are written. The year is settled for the whole line, so this has
+// no current year that a row could go by.
+data LineStyle { hours: HourStyle, dates: DateStyle, names: NameStyle, shows_years: Bool }
+
 const weekday_names: [Str; 7] = [
   "Monday",
   "Tuesday",
@@ -47,26 +51,29 @@ internal fn Wording.page(self, take lines: List<Text>) -> Text {
 
 // Returns the row that follows a line's places, and then an indented row for each exception.
 internal fn Wording.times(self, outline: Outline) -> Text {
-  omitted = years.omitted_from(outline, @current_year)
-  var text = "{@schedule(outline.headline, omitted)} at {@slot(outline.usual)}"
-  for departure in outline.departures { text.add("\n  {@departure(departure, omitted)}") }
+  shows_years = years.omitted_from(outline, @current_year) is none
+  LineStyle { hours: @hours, dates: @dates, names: @names, shows_years }.rows(outline)
+}
+
+fn LineStyle.rows(self, outline: Outline) -> Text {
+  var text = "{@schedule(outline.headline)} at {@slot(outline.usual)}"
+  for departure in outline.departures { text.add("\n  {@departure(departure)}") }
   text
 }
 
-fn Wording.departure(self, departure: Departure, omitted_year: Int?) -> Text {
+fn LineStyle.departure(self, departure: Departure) -> Text {
   times = @slot(departure.slot)
-  replaced =
-    departure.replaced else return "Also {@schedule(departure.dates, omitted_year)}: {times}"
+  replaced = departure.replaced else return "Also {@schedule(departure.dates)}: {times}"
 
   // The dates after "Except" are always the ones to cross out. In a daily series, the dates that
   // they move to may have a usual occurrence too.
   move = if replaced.shift.days_later == 0 {
     ""
   } else {
-    "moved to {@schedule(departure.dates, omitted_year)} at "
+    "moved to {@schedule(departure.dates)} at "
   }
 
-  crossed_out = @schedule(replaced.dates, omitted_year)
+  crossed_out = @schedule(replaced.dates)
   "Except {crossed_out}: {move}{times}{shift_mark(replaced.shift.seconds_later)}"
 }
 
@@ -85,9 +92,8 @@ fn length_phrase(seconds: Int) -> Text {
 }
 
 // Returns a schedule's dates, as in "Tuesdays from 2 Mar to 20 Apr 2027, plus Thu 22 Apr 2027".
-fn Wording.schedule(self, schedule: Schedule, omitted_year: Int? = none) -> Text {
-  others =
-    join_with_and(@date_list(schedule.others, has_weekdays: true, omitted_year: omitted_year))
+fn LineStyle.schedule(self, schedule: Schedule) -> Text {
+  others = join_with_and(@date_list(schedule.others, has_weekdays: true))
   if schedule.runs.is_empty() { return others }
 
   // The rhythm's phrase may have given the weekday of all the runs' dates.
@@ -96,14 +102,14 @@ fn Wording.schedule(self, schedule: Schedule, omitted_year: Int? = none) -> Text
     :monthly(month_day) => month_day is not :by_weekday(_, _, _)
   }
 
-  runs = join_with_and(schedule.runs.map(run => @run(run, has_weekdays, omitted_year)))
+  runs = join_with_and(schedule.runs.map(run => @run(run, has_weekdays)))
   "{rhythm_phrase(schedule.rhythm)} {runs}{if others.is_empty() { "" } else { ", plus {others}" }}"
 }
 
-fn Wording.run(self, run: Run, has_weekdays: Bool, omitted_year: Int?) -> Text {
-  span = "from {@date_list([run.first, run.last], has_weekdays, omitted_year).join(" to ")}"
+fn LineStyle.run(self, run: Run, has_weekdays: Bool) -> Text {
+  span = "from {@date_list([run.first, run.last], has_weekdays).join(" to ")}"
   if run.skipped.is_empty() { return span }
-  "{span} (but not {join_with_and(@date_list(run.skipped, has_weekdays, omitted_year))})"
+  "{span} (but not {join_with_and(@date_list(run.skipped, has_weekdays))})"
 }
 
 fn rhythm_phrase(rhythm: Rhythm) -> Text {
@@ -175,22 +181,17 @@ table ordinal_suffix(number: DayOfMonth) -> Str {
 
 fn weekday_name(weekday: Weekday) -> Str { weekday_names[weekday - 1] }
 
-// Of the dates in one year, only the last is given the year, and none is if it's omitted.
-fn Wording.date_list(
-  self,
-  days: [DayNumber],
-  has_weekdays: Bool,
-  omitted_year: Int?,
-) -> List<Text> {
+// Of the dates in one year, only the last is given the year.
+fn LineStyle.date_list(self, days: [DayNumber], has_weekdays: Bool) -> List<Text> {
   dates = days.map(day => Date.from_day_number(day))
   List.filled_by(dates.size, at => {
     year = dates[at].year
-    date = @date(dates[at], has_year: omitted_year != year and dates.get(at + 1)?.year != year)
+    date = @date(dates[at], has_year: @shows_years and dates.get(at + 1)?.year != year)
     if has_weekdays { "{@name(weekday_name(dates[at].weekday()))} {date}" } else { date }
   })
 }
 
-fn Wording.date(self, date: Date, has_year: Bool) -> Text {
+fn LineStyle.date(self, date: Date, has_year: Bool) -> Text {
   month = @name(time.month_names[date.month - 1])
   year = date.year.zero_pad(4)
   match @dates {
@@ -200,7 +201,7 @@ fn Wording.date(self, date: Date, has_year: Bool) -> Text {
   }
 }
 
-fn Wording.name(self, full: Str) -> Text {
+fn LineStyle.name(self, full: Str) -> Text {
   match @names {
     :short => full.first_bytes(3)
     :full => full
@@ -208,7 +209,7 @@ fn Wording.name(self, full: Str) -> Text {
 }
 
 // Returns a slot's times, as in "23:00–00:30 (ends the next day)".
-fn Wording.slot(self, slot: Slot) -> Text {
+fn LineStyle.slot(self, slot: Slot) -> Text {
   end = slot.end else return @clock(slot.start)
 
   // A dash after an offset would look like part of it.
@@ -225,12 +226,12 @@ fn end_day_mark(days_later: Int) -> Text {
   }
 }
 
-fn Wording.clock(self, clock: ClockTime) -> Text {
+fn LineStyle.clock(self, clock: ClockTime) -> Text {
   offset = clock.offset else return @time_of_day(clock.time)
   "{@time_of_day(clock.time)} UTC{signed_offset(offset)}"
 }
 
-fn Wording.time_of_day(self, at: TimeOfDay) -> Text {
+fn LineStyle.time_of_day(self, at: TimeOfDay) -> Text {
   rest = minutes_and_seconds(at.minute, at.second)
   match @hours {
     :twenty_four => "{at.hour.zero_pad(2)}{rest}"

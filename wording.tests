@@ -5,6 +5,8 @@ import ./reader
 import ./samples { day, hour }
 import ./search/shortest { shortest_schedule }
 
+const plain = LineStyle { hours: :twenty_four, dates: :day_first, names: :short, shows_years: true }
+
 test signed_offset {
   0       => "+0"
   -28_800 => "-8"
@@ -29,30 +31,31 @@ test end_day_mark {
 
 test "a twelve-hour clock calls midnight and noon 12" {
   times = ["00:00", "00:30", "11:59", "12:00", "13:05:09", "23:00"]
-  expect times.map(text => Wording { hours: :twelve }.time_of_day(hour(text)))
+  expect times.map(text => LineStyle { ..plain, hours: :twelve }.time_of_day(hour(text)))
     == ["12:00 am", "12:30 am", "11:59 am", "12:00 pm", "1:05:09 pm", "11:00 pm"]
 }
 
-fn worded(wording: Wording, dates: [Str]) -> Text {
-  wording.schedule(shortest_schedule(dates.map(text => day(text).day_number())))
+fn worded(style: LineStyle, dates: [Str]) -> Text {
+  style.schedule(shortest_schedule(dates.map(text => day(text).day_number())))
 }
 
 test "a list of dates gives each year once" {
   dates = ["2027-12-21", "2027-12-26", "2028-01-03"]
-  expect worded(Wording {}, dates) == "Tue 21 Dec, Sun 26 Dec 2027 and Mon 3 Jan 2028"
-  expect worded(Wording { dates: :month_first, names: :full }, dates[..2])
+  expect worded(plain, dates) == "Tue 21 Dec, Sun 26 Dec 2027 and Mon 3 Jan 2028"
+  expect worded(LineStyle { ..plain, dates: :month_first, names: :full }, dates[..2])
     == "Tuesday December 21 and Sunday December 26, 2027"
-  expect worded(Wording { dates: :iso }, dates[..2]) == "Tue 2027-12-21 and Sun 2027-12-26"
+  expect worded(LineStyle { ..plain, dates: :iso }, dates[..2])
+    == "Tue 2027-12-21 and Sun 2027-12-26"
 }
 
 test "a run names the dates that it skips, and those that are outside it" {
   dates = ["2027-12-07", "2027-12-14", "2027-12-21", "2027-12-30", "2028-01-04"]
-  expect worded(Wording {}, dates)
+  expect worded(plain, dates)
     == "Tuesdays from 7 Dec 2027 to 4 Jan 2028 (but not 28 Dec 2027), plus Thu 30 Dec 2027"
 }
 
 test "the ends of a daily run have their weekdays" {
-  expect worded(Wording {}, ["2027-03-03", "2027-03-04", "2027-03-05"])
+  expect worded(plain, ["2027-03-03", "2027-03-04", "2027-03-05"])
     == "daily from Wed 3 Mar to Fri 5 Mar 2027"
 }
 
@@ -68,8 +71,8 @@ test rhythm_phrase {
 test "a time's offset is shown in either style" {
   start = ClockTime { time: hour("01:30"), offset: -18_000 }
   slot = Slot { start, end: End { days_later: 0, clock: ClockTime { time: hour("02:30") } } }
-  expect Wording {}.slot(slot) == "01:30 UTC-5 to 02:30"
-  expect Wording { hours: :twelve }.slot(slot) == "1:30 am UTC-5 to 2:30 am"
+  expect plain.slot(slot) == "01:30 UTC-5 to 02:30"
+  expect LineStyle { ..plain, hours: :twelve }.slot(slot) == "1:30 am UTC-5 to 2:30 am"
 }
 
 test "every time of day is written as strftime writes it" {
@@ -78,15 +81,16 @@ test "every time of day is written as strftime writes it" {
     moment = Moment.epoch() + 1s * seconds
     at = TimeOfDay.from_ms_since_midnight(1000 * seconds)
     rest = if seconds % 60 == 0 { "%M" } else { "%M:%S" }
-    expect Wording {}.time_of_day(at) == zone.format("%H:{rest}", moment)
-    expect Wording { hours: :twelve }.time_of_day(at) == zone.format("%-I:{rest} %P", moment)
+    expect plain.time_of_day(at) == zone.format("%H:{rest}", moment)
+    expect LineStyle { ..plain, hours: :twelve }.time_of_day(at)
+      == zone.format("%-I:{rest} %P", moment)
   }
 }
 
 test "every date of a year is written as strftime writes it, with its weekday" {
-  wording = Wording { dates: each(DateStyle.all), names: each(NameStyle.all) }
-  (weekday, month) = if wording.names is :short { ("%a", "%b") } else { ("%A", "%B") }
-  pattern = match wording.dates {
+  style = LineStyle { ..plain, dates: each(DateStyle.all), names: each(NameStyle.all) }
+  (weekday, month) = if style.names is :short { ("%a", "%b") } else { ("%A", "%B") }
+  pattern = match style.dates {
     :day_first => "{weekday} %-d {month} %Y"
     :month_first => "{weekday} {month} %-d, %Y"
     :iso => "{weekday} %F"
@@ -94,7 +98,7 @@ test "every date of a year is written as strftime writes it, with its weekday" {
 
   for year in ["0002", "0999", "1969", "2028", "9997"] {
     for date in day("{year}-01-01").through(day("{year}-12-31")) {
-      expect wording.date_list([date.day_number()], has_weekdays: true, omitted_year: none)
+      expect style.date_list([date.day_number()], has_weekdays: true)
         == [zone.format(pattern, date.start_of_day())]
     }
   }
@@ -156,7 +160,7 @@ test "a run in every monthly rhythm reads back from its words" {
       rhythm = Rhythm { pattern: :monthly(month_day), step }
       days = rhythm.days_of(Run { first, last: dates[dates.size - 1] })
       runs: List<Run> = [Run { first, last: days[days.size - 1] }]
-      text = Wording {}.schedule(Schedule { rhythm, runs })
+      text = plain.schedule(Schedule { rhythm, runs })
       expect reader.read_schedule(text).map(date => date.day_number()) == days
     }
   }
@@ -165,7 +169,7 @@ test "a run in every monthly rhythm reads back from its words" {
 // The dates are months and days of 2027.
 fn worded_in_2027(dates: Str) -> Text {
   whole_dates = dates.words().map(text => "2027-{text}")
-  worded(Wording {}, whole_dates.map(text => text[..]))
+  worded(plain, whole_dates.map(text => text[..]))
 }
 
 test worded_in_2027 {
@@ -213,16 +217,16 @@ test "a series in every other month that slips a month is two runs" {
 }
 
 test "months go up to six at a step" {
-  expect worded(Wording {}, ["2027-01-15", "2027-07-15", "2028-01-15"])
+  expect worded(plain, ["2027-01-15", "2027-07-15", "2028-01-15"])
     == "every 6 months on the 15th from Fri 15 Jan 2027 to Sat 15 Jan 2028"
-  expect worded(Wording {}, ["2027-01-15", "2027-08-15", "2028-03-15"])
+  expect worded(plain, ["2027-01-15", "2027-08-15", "2028-03-15"])
     == "Fri 15 Jan, Sun 15 Aug 2027 and Wed 15 Mar 2028"
 }
 
 test "the caller's style applies to a monthly run's dates, and not to its pattern" {
   dates = ["2027-03-02", "2027-04-06", "2027-05-04"]
-  expect worded(Wording { dates: :month_first, names: :full }, dates)
+  expect worded(LineStyle { ..plain, dates: :month_first, names: :full }, dates)
     == "monthly on the first Tuesday from March 2 to May 4, 2027"
-  expect worded(Wording { dates: :iso }, ["2027-01-01", "2027-02-01", "2027-03-01"])
+  expect worded(LineStyle { ..plain, dates: :iso }, ["2027-01-01", "2027-02-01", "2027-03-01"])
     == "monthly on the 1st from Fri 2027-01-01 to Mon 2027-03-01"
 }
