@@ -1,29 +1,10 @@
 // Whole announcements of a series that has other sessions beside it.
 
-import ./manyplaces { Occurrence, announce }
-import ./samples { calls, calls_on, city }
-
-const new_york = "America/New_York"
-const tokyo = "Asia/Tokyo"
-
-fn told(series: [Occurrence], zone_names: [Str] = [tokyo]) -> Text {
-  announce(series, zone_names.map(name => city(name)))
-}
-
-// Returns calls that are some days apart, from a month and day of 2027.
-fn every_few(
-  days: Size,
-  count: Size,
-  from: Str,
-  at: Str,
-  zone_name: Str = tokyo,
-) -> List<Occurrence> {
-  daily = calls(days * count, "{at[3..]} {at[..2]} * * *", zone_name, "2027-{from}")
-  List.filled_by(count, step => daily[days * step])
-}
+import ./samples { calls, calls_on, new_york, tokyo, told }
 
 test "a fortnightly run goes on past an extra session, and keeps the call that a clock change moved" {
-  series = every_few(14, 8, "03-02", "10:00", new_york) + calls_on("03-23", "14:00", new_york)
+  series = calls(8, "0 10 * * tue", new_york, "2027-03-02", stride: 2)
+    + calls_on("03-23", "14:00", new_york)
   expect told(series, [new_york, "Europe/London"]) == """
     New York (EST/EDT, UTC-5/-4): every other Tuesday from 2 Mar to 8 Jun 2027 at 10:00–11:00
       Also Tue 23 Mar 2027: 14:00–15:00
@@ -34,24 +15,28 @@ test "a fortnightly run goes on past an extra session, and keeps the call that a
 }
 
 test "a fortnightly run goes on past an extra date at the usual time" {
-  expect told(every_few(14, 13, "01-05", "10:00") + calls_on("03-09", "10:00", tokyo))
+  series = calls(13, "0 10 * * tue", tokyo, "2027-01-05", stride: 2)
+  expect told(series + calls_on("03-09", "10:00", tokyo), [tokyo])
     == "Tokyo (JST): every other Tuesday from 5 Jan to 22 Jun 2027, plus Tue 9 Mar 2027 at 10:00–11:00"
 }
 
 test "three calls keep their run if an extra one splits a step" {
-  series = every_few(14, 3, "03-02", "10:00", new_york) + calls_on("03-23", "14:00", new_york)
+  series = calls(3, "0 10 * * tue", new_york, "2027-03-02", stride: 2)
+    + calls_on("03-23", "14:00", new_york)
   expect told(series, ["Europe/London"]) == """
     London (GMT/BST, UTC+0/+1): every other Tuesday from 2 Mar to 30 Mar 2027 at 15:00–16:00
       Except Tue 16 Mar 2027: 14:00–15:00, starting 1 hour earlier than usual
       Also Tue 23 Mar 2027: 18:00–19:00
     """
-  expect told(every_few(21, 3, "03-02", "10:00") + calls_on("03-11", "10:00", tokyo))
+  every_3_weeks = calls(3, "0 10 * * tue", tokyo, "2027-03-02", stride: 3)
+  expect told(every_3_weeks + calls_on("03-11", "10:00", tokyo), [tokyo])
     == "Tokyo (JST): every 3 weeks on Tuesday from 2 Mar to 13 Apr 2027, plus Thu 11 Mar 2027 at 10:00–11:00"
 }
 
 test "a second series goes on past an extra date too" {
-  evenings = every_few(14, 6, "01-07", "17:00") + calls_on("02-11", "17:00", tokyo)
-  expect told(every_few(7, 12, "01-05", "10:00") + evenings) == """
+  evenings =
+    calls(6, "0 17 * * thu", tokyo, "2027-01-07", stride: 2) + calls_on("02-11", "17:00", tokyo)
+  expect told(calls(12, "0 10 * * tue", tokyo, "2027-01-05") + evenings, [tokyo]) == """
     Tokyo (JST): Tuesdays from 5 Jan to 23 Mar 2027 at 10:00–11:00
       Also every other Thursday from 7 Jan to 18 Mar 2027, plus Thu 11 Feb 2027: 17:00–18:00
     """
@@ -59,34 +44,36 @@ test "a second series goes on past an extra date too" {
 
 test "the dates after Except aren't told as a run with extras" {
   usual = calls_on("01-12 01-19 01-26 02-16 02-23 03-02 03-09", "10:00", tokyo)
-  expect told(usual + calls_on("01-05 02-02 02-09 03-16 03-23", "11:00", tokyo)) == """
+  expect told(usual + calls_on("01-05 02-02 02-09 03-16 03-23", "11:00", tokyo), [tokyo]) == """
     Tokyo (JST): Tuesdays from 5 Jan to 23 Mar 2027 at 10:00–11:00
       Except Tue 5 Jan, Tue 2 Feb, Tue 9 Feb, Tue 16 Mar and Tue 23 Mar 2027: 11:00–12:00, starting 1 hour later than usual
     """
 }
 
 test "a weekly series isn't called monthly because another shares its weekday" {
-  mornings = every_few(7, 6, "09-20", "10:00")
-  expect told(mornings + every_few(21, 4, "10-04", "17:00")) == """
+  mornings = calls(6, "0 10 * * mon", tokyo, "2027-09-20")
+  expect told(mornings + calls(4, "0 17 * * mon", tokyo, "2027-10-04", stride: 3), [tokyo]) == """
     Tokyo (JST): Mondays from 20 Sep to 25 Oct 2027 at 10:00–11:00
       Also every 3 weeks on Monday from 4 Oct to 6 Dec 2027: 17:00–18:00
     """
-  expect told(mornings + every_few(21, 4, "10-04", "14:00")) == """
+  expect told(mornings + calls(4, "0 14 * * mon", tokyo, "2027-10-04", stride: 3), [tokyo]) == """
     Tokyo (JST): Mondays from 20 Sep to 25 Oct 2027 at 10:00–11:00
       Also every 3 weeks on Monday from 4 Oct to 6 Dec 2027: 14:00–15:00
     """
 }
 
 test "a daily series keeps its run beside a longer weekly one" {
-  expect told(every_few(1, 12, "01-11", "10:00") + every_few(7, 11, "01-18", "14:00")) == """
+  daily = calls(12, "0 10 * * *", tokyo, "2027-01-11")
+  expect told(daily + calls(11, "0 14 * * mon", tokyo, "2027-01-18"), [tokyo]) == """
     Tokyo (JST): daily from Mon 11 Jan to Fri 22 Jan 2027 at 10:00–11:00
       Also Mondays from 18 Jan to 29 Mar 2027: 14:00–15:00
     """
 }
 
 test "a series keeps the call that a clock change moved, beside another on its weekday" {
-  series = every_few(14, 5, "03-02", "10:00", new_york)
-  expect told(series + every_few(28, 3, "03-09", "17:00", "UTC"), ["Europe/Berlin"]) == """
+  series = calls(5, "0 10 * * tue", new_york, "2027-03-02", stride: 2)
+  evenings = calls(3, "0 17 * * tue", "UTC", "2027-03-09", stride: 4)
+  expect told(series + evenings, ["Europe/Berlin"]) == """
     Berlin (CET/CEST): every other Tuesday from 2 Mar to 27 Apr 2027 at 16:00–17:00
       Except Tue 16 Mar 2027: 15:00–16:00, starting 1 hour earlier than usual
       Also Tue 9 Mar 2027: 18:00–19:00
@@ -95,60 +82,63 @@ test "a series keeps the call that a clock change moved, beside another on its w
 }
 
 test "an evening series isn't told as a morning one that moved" {
-  expect told(every_few(1, 12, "01-11", "10:00") + every_few(7, 11, "01-18", "17:00")) == """
+  daily = calls(12, "0 10 * * *", tokyo, "2027-01-11")
+  expect told(daily + calls(11, "0 17 * * mon", tokyo, "2027-01-18"), [tokyo]) == """
     Tokyo (JST): daily from Mon 11 Jan to Fri 22 Jan 2027 at 10:00–11:00
       Also Mondays from 18 Jan to 29 Mar 2027: 17:00–18:00
     """
-  expect told(every_few(7, 8, "03-02", "09:00") + every_few(7, 8, "03-30", "17:00")) == """
+  mornings = calls(8, "0 9 * * tue", tokyo, "2027-03-02")
+  expect told(mornings + calls(8, "0 17 * * tue", tokyo, "2027-03-30"), [tokyo]) == """
     Tokyo (JST): Tuesdays from 2 Mar to 20 Apr 2027 at 09:00–10:00
       Also Tuesdays from 30 Mar to 18 May 2027: 17:00–18:00
     """
 }
 
 test "a session that fills a gap in the series is the call that moved, however far" {
-  var series = every_few(7, 8, "03-02", "10:00")
+  var series = calls(8, "0 10 * * tue", tokyo, "2027-03-02")
   series[3] = calls_on("03-23", "17:00", tokyo)[0]
-  expect told(series) == """
+  expect told(series, [tokyo]) == """
     Tokyo (JST): Tuesdays from 2 Mar to 20 Apr 2027 at 10:00–11:00
       Except Tue 23 Mar 2027: 17:00–18:00, starting 7 hours later than usual
     """
 }
 
 test "a session is set aside if it's more than 6 hours away, the shorter way round the clock" {
-  series = every_few(7, 4, "03-02", "22:00")
-  expect told(series + calls_on("03-30", "16:00", tokyo)) == """
+  series = calls(4, "0 22 * * tue", tokyo, "2027-03-02")
+  expect told(series + calls_on("03-30", "16:00", tokyo), [tokyo]) == """
     Tokyo (JST): Tuesdays from 2 Mar to 30 Mar 2027 at 22:00–23:00
       Except Tue 30 Mar 2027: 16:00–17:00, starting 6 hours earlier than usual
     """
-  expect told(series + calls_on("03-31", "04:00", tokyo)) == """
+  expect told(series + calls_on("03-31", "04:00", tokyo), [tokyo]) == """
     Tokyo (JST): Tuesdays from 2 Mar to 30 Mar 2027 at 22:00–23:00
       Except Tue 30 Mar 2027: moved to Wed 31 Mar 2027 at 04:00–05:00, starting 6 hours later than usual
     """
 
   (start, end) = each(("15:59", "16:59"), ("04:01", "05:01"))
-  expect told(series + calls_on("03-30", start, tokyo)) == """
+  expect told(series + calls_on("03-30", start, tokyo), [tokyo]) == """
     Tokyo (JST): Tuesdays from 2 Mar to 23 Mar 2027 at 22:00–23:00
       Also Tue 30 Mar 2027: {start}–{end}
     """
 }
 
 test "a weekly series with cancellations may read as a fortnightly one with an extra" {
-  expect told(calls_on("03-01 03-15 03-29 04-05 04-12", "10:00", tokyo))
+  expect told(calls_on("03-01 03-15 03-29 04-05 04-12", "10:00", tokyo), [tokyo])
     == "Tokyo (JST): every other Monday from 1 Mar to 12 Apr 2027, plus Mon 5 Apr 2027 at 10:00–11:00"
 }
 
 test "a row has only one pattern, so a series that changes its weekday is a run and a list" {
-  expect told(every_few(7, 5, "01-05", "10:00") + every_few(7, 3, "02-11", "10:00"))
+  tuesdays = calls(5, "0 10 * * tue", tokyo, "2027-01-05")
+  expect told(tuesdays + calls(3, "0 10 * * thu", tokyo, "2027-02-11"), [tokyo])
     == "Tokyo (JST): Tuesdays from 5 Jan to 2 Feb 2027, plus Thu 11 Feb, Thu 18 Feb and Thu 25 Feb 2027 at 10:00–11:00"
 }
 
 test "calls at two times by turns are one series if the times are within 6 hours" {
-  mornings = every_few(14, 6, "01-05", "10:00")
-  expect told(mornings + every_few(14, 6, "01-12", "14:00")) == """
+  mornings = calls(6, "0 10 * * tue", tokyo, "2027-01-05", stride: 2)
+  expect told(mornings + calls(6, "0 14 * * tue", tokyo, "2027-01-12", stride: 2), [tokyo]) == """
     Tokyo (JST): Tuesdays from 5 Jan to 23 Mar 2027 at 10:00–11:00
       Except every other Tuesday from 12 Jan to 23 Mar 2027: 14:00–15:00, starting 4 hours later than usual
     """
-  expect told(mornings + every_few(14, 6, "01-12", "17:00")) == """
+  expect told(mornings + calls(6, "0 17 * * tue", tokyo, "2027-01-12", stride: 2), [tokyo]) == """
     Tokyo (JST): every other Tuesday from 5 Jan to 16 Mar 2027 at 10:00–11:00
       Also every other Tuesday from 12 Jan to 23 Mar 2027: 17:00–18:00
     """

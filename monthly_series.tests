@@ -1,17 +1,8 @@
 // Whole announcements of monthly series.
 
-import ./manyplaces { Occurrence, announce }
-import ./samples { calls, calls_on, city }
-
-const new_york = "America/New_York"
-const tokyo = "Asia/Tokyo"
-const honolulu = "Pacific/Honolulu"
+import ./samples { calls, calls_on, honolulu, new_york, tokyo, told }
 
 const first_tuesdays = "01-05 02-02 03-02 04-06 05-04 06-01 07-06 08-03 09-07 10-05 11-02 12-07"
-
-fn told(series: [Occurrence], zone_names: [Str]) -> Text {
-  announce(series, zone_names.map(name => city(name)))
-}
 
 test "the months that a clock change moves are exceptions, listed one by one" {
   series = calls_on(first_tuesdays, "09:00", new_york)
@@ -68,8 +59,7 @@ test "a quarterly call is told in months, and one that's really every 4 weeks is
   expect told(quarterly, [tokyo])
     == "Tokyo (JST): every 3 months on the first Tuesday from 5 Jan to 5 Oct 2027 at 10:00–11:00"
 
-  tuesdays = calls(49, "0 10 * * tue", tokyo, "2027-01-01")
-  expect told(List.filled_by(13, at => tuesdays[4 * at]), [tokyo])
+  expect told(calls(13, "0 10 * * tue", tokyo, "2027-01-01", stride: 4), [tokyo])
     == "Tokyo (JST): every 4 weeks on Tuesday from 5 Jan to 7 Dec 2027 at 10:00–11:00"
 }
 
