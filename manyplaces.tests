@@ -1,5 +1,7 @@
+import random
 import unicode
-import ./samples { calls, city, lasting, spring_calls }
+import ./generators { odd_series, odd_zone }
+import ./samples { calls, city, lasting, spring_calls, utc }
 
 test "a name may be given twice only for clocks that agree" {
   oregon = Place { ..city("America/Los_Angeles"), name: "Portland" }
@@ -122,4 +124,12 @@ test "CAT and WAT have their offsets, since other software reads them as UTC-10 
     Maputo (CAT, UTC+2): Tue 2 Mar 2027 at 14:00–15:00
     Nairobi (EAT): Tue 2 Mar 2027 at 15:00–16:00
     """
+}
+
+test "the order of the occurrences makes no difference" (seed: u64) {
+  var rng = random.new(seed)
+  origin = utc("2027-11-01 00:00")
+  place = Place { name: "Here", zone: odd_zone(edit rng, origin) }
+  series = odd_series(edit rng, origin, place.zone)
+  expect announce(series.reversed(), [place]) == announce(series, [place])
 }

@@ -1,6 +1,12 @@
-// Whole announcements of monthly series.
+// Whole announcements of monthly series: first some examples, and then generated ones.
 
-import ./samples { calls, calls_on, honolulu, new_york, tokyo, told }
+import random
+import time { Date }
+import ./generators { monthly_forms, pick, restless_zone, unbroken_dates }
+import ./manyplaces { Place, Wording, announce }
+import ./reader
+import ./round_trip { expect_read_back }
+import ./samples { calls, calls_at, calls_on, city, honolulu, new_york, tokyo, told }
 
 const first_tuesdays = "01-05 02-02 03-02 04-06 05-04 06-01 07-06 08-03 09-07 10-05 11-02 12-07"
 
@@ -166,4 +172,70 @@ test "the day before the last day has no form, so a call that's usually then is 
     New York (EST/EDT, UTC-5/-4): Sat 30 Jan and Sat 27 Feb 2027 at 23:30–00:30 (ends the next day)
       Also Wed 31 Mar 2027: 00:30–01:30
     """
+}
+
+test "an unbroken monthly series is one run, however the clocks change" (seed: u64) {
+  set_time_limit(120s)
+  var rng = random.new(seed)
+  for form in monthly_forms() {
+    for _ in 0..5 {
+      days = form[rng.below(form.size)]
+      dates = unbroken_dates(edit rng, days, 1 + rng.below(6), pick(edit rng, [3, 3, 4, 5, 7, 12]))
+
+      // The usual time has to stay on days that have a form. There's none for two days after a
+      // first Tuesday, the day after a 28th or the day before a last day.
+      var half_hours: List<Int> = [24]
+      if not days.contains(" the ") and days != "last day" { half_hours.extend([0, 1]) }
+      if not days.contains(" the ") and days != "28th" { half_hours.extend([45, 47]) }
+
+      series = calls_at(30m * pick(edit rng, half_hours), dates)
+      zone = restless_zone(edit rng, dates)
+      expect_read_back(series, [zone], Wording {})
+
+      rows = announce(series, [Place { name: "Here", zone }]).lines()
+      expect rows[0].count(" from ") == 1
+      expect not rows[0].contains("but not") and not rows[0].contains("plus")
+      expect rows[1..].all(row => row.starts_with("  Except "))
+      if reader.is_monthly(rows[0]) { expect rows[1..].all(row => not row.contains(" from ")) }
+    }
+  }
+}
+
+const how_often = [
+  "monthly", "every other month", "every 3 months", "every 4 months", "every 5 months",
+  "every 6 months",
+]
+
+// Tries every phrase in turn on the reader's calendar.
+fn first_phrase_for(dates: [Date]) -> Text {
+  (first, last) = (dates[0], dates[dates.size - 1])
+  nearby = [-1, 0, 1].filter_map(months => first.year_month().plus_months(months))
+  for form in monthly_forms() {
+    fitting = form.filter(days => nearby.any(page => reader.dates_on_page(days, page).has(first)))
+    for often in how_often {
+      for days in fitting {
+        phrase = "{often} on the {days}"
+        if reader.monthly_beats(phrase, first, last) == dates { return phrase }
+      }
+    }
+  }
+
+  panic("the dates are monthly")
+}
+
+test "every monthly pattern is found, and told in the first form that fits" {
+  set_time_limit(120s)
+  var rng = random.new(2027)
+  for days in monthly_forms().flat_map(form => form) {
+    for step in 1..=6 {
+      dates = unbroken_dates(edit rng, days, step, pick(edit rng, [3, 4, 12]))
+      text = announce(calls_at(12h, dates), [city("UTC")])
+      gaps = List.filled_by(dates.size - 1, at => time.days_between(dates[at], dates[at + 1]))
+      if gaps.all(gap => gap == 14) {
+        expect text.starts_with("UTC (UTC): every other ") and not reader.is_monthly(text)
+      } else {
+        expect text.starts_with("UTC (UTC): {first_phrase_for(dates)} from ")
+      }
+    }
+  }
 }

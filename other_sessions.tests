@@ -1,6 +1,13 @@
-// Whole announcements of a series that has other sessions beside it.
+// Whole announcements of a series that has other sessions beside it: first some examples, and then
+// generated ones.
 
-import ./samples { calls, calls_on, new_york, tokyo, told }
+import random
+import time { Date }
+import zone { Offset, Zone }
+import ./generators { pick, regular_series, sessions_beside }
+import ./manyplaces { Occurrence, Place, Wording, announce }
+import ./round_trip { expect_read_back }
+import ./samples { calls, calls_at, calls_on, day, days_after, new_york, tokyo, told }
 
 test "a fortnightly run goes on past an extra session, and keeps the call that a clock change moved" {
   series = calls(8, "0 10 * * tue", new_york, "2027-03-02", stride: 2)
@@ -142,4 +149,90 @@ test "calls at two times by turns are one series if the times are within 6 hours
     Tokyo (JST): every other Tuesday from 5 Jan to 16 Mar 2027 at 10:00–11:00
       Also every other Tuesday from 12 Jan to 23 Mar 2027: 17:00–18:00
     """
+}
+
+fn rows_for(series: [Occurrence], zone: Zone) -> List<Text> {
+  expect_read_back(series, [zone], Wording {})
+  announce(series, [Place { name: "Here", zone }], Wording { zones: :hidden })
+    .lines()
+    .map(row => "{row}")
+}
+
+// Its clocks are an hour ahead on just this date.
+fn ahead_on(date: Date) -> Zone {
+  (level, ahead) = (Offset { seconds: 0, name: "" }, Offset { seconds: 3600, name: "" })
+  Zone.from_changes(level, [(date.start_of_day(), ahead), (date.start_of_day() + 22h, level)])
+}
+
+test "an extra date between the steps of a run every few weeks adds itself, and nothing else" (
+  seed: u64,
+) {
+  set_time_limit(120s)
+  var rng = random.new(seed)
+  for weeks in 2..=6 {
+    first = days_after(day("2027-01-01"), rng.below(365))
+    dates = List.filled_by(6 + rng.below(9), at => days_after(first, 7 * weeks * at))
+    home = ahead_on(dates[1 + rng.below(dates.size - 2)])
+    series = calls_at(12h, dates)
+    [headline, moved] = rows_for(series, home) else panic("one call is moved")
+
+    days_later = 7 * (1 + rng.below(weeks - 1)) + pick(edit rng, [0, 0, 0, -3, 1])
+    extra = days_after(dates[rng.below(dates.size - 1)], days_later)
+    named = zone.format("%a %-d %b %Y", extra.start_of_day())
+    expect rows_for(series + calls_at(12h, [extra]), home)
+      == [headline.replace(" at ", ", plus {named} at "), moved]
+    for hour in [14, 20] {
+      expect rows_for(series + calls_at(1h * hour, [extra]), home)
+        == [headline, moved, "  Also {named}: {hour}:00–{hour + 1}:00"]
+    }
+  }
+}
+
+const steady = Zone.from_changes(Offset { seconds: 0, name: "" }, [])
+
+fn usual_timing(series: [Occurrence]) -> manyplaces.Timing {
+  manyplaces.summarize(series, [Place { name: "Here", zone: steady }])[0].usual
+}
+
+fn is_one_run(headline: Str) -> Bool {
+  headline.count(" from ") == 1 and not headline.contains("plus")
+}
+
+fn is_unbroken(headline: Str) -> Bool { is_one_run(headline) and not headline.contains("but not") }
+
+test "sessions at other times never cost an unbroken series its run" (seed: u64) {
+  set_time_limit(120s)
+  var rng = random.new(seed)
+  for _ in 0..20 {
+    series = regular_series(edit rng, pick(edit rng, [0, 10, 23]), [1, -1, 2, 7])
+    all = series + sessions_beside(edit rng, series, [1, -3, 4, 7, 12])
+    usual = usual_timing(series)
+    if usual.dates.size < 3 or usual_timing(all) != usual { continue }
+    if is_unbroken(rows_for(series, steady)[0]) { expect is_one_run(rows_for(all, steady)[0]) }
+  }
+}
+
+fn hours_round_the_clock(call: Occurrence, usual: time.TimeOfDay) -> Int {
+  later = (call.start.seconds() / 3600 - usual.hour).floor_mod(24)
+  min(later, 24 - later)
+}
+
+test "sessions more than 6 hours away only add Also rows to an unbroken series" (seed: u64) {
+  set_time_limit(120s)
+  var rng = random.new(seed)
+  for _ in 0..20 {
+    var series = regular_series(edit rng, pick(edit rng, [0, 10, 23]), [1, -1, 2, 6, -6])
+    if rng.below(4) == 0 { series.append(sessions_beside(edit rng, series, [0, 1, -2])) }
+
+    usual = usual_timing(series)
+    all = series + sessions_beside(edit rng, series, [7, -7, 9, 12])
+    is_near = Set.of(series)
+      == Set.of(all.filter(call => hours_round_the_clock(call, usual.slot.start.time) <= 6))
+    if not is_near or usual_timing(all) != usual { continue }
+
+    alone = rows_for(series, steady)
+    if not is_unbroken(alone[0]) { continue }
+    rows = rows_for(all, steady)
+    expect rows.filter(row => alone.has(row) or not row.starts_with("  Also ")) == alone
+  }
 }

@@ -41,6 +41,10 @@ pub fn day(text: Str) -> time.Date {
   time.Date.parse(text) else panic("the tests write valid dates")
 }
 
+pub fn days_after(date: time.Date, days: Int) -> time.Date {
+  date.plus_days(days) else panic("in range")
+}
+
 pub fn hour(text: Str) -> time.TimeOfDay {
   time.TimeOfDay.parse(text) else panic("the tests write valid times")
 }
@@ -69,6 +73,14 @@ pub fn calls(
 pub fn calls_on(dates: Str, at: Str, zone_name: Str) -> List<Occurrence> {
   cron = "{hour(at).minute} {hour(at).hour} * * *"
   dates.words().map(date => calls(1, cron, zone_name, "2027-{date}")[0])
+}
+
+// Returns hour-long calls at a time in UTC, on these dates.
+pub fn calls_at(since_midnight: Duration, dates: [time.Date]) -> List<Occurrence> {
+  dates.map(date => {
+    start = date.start_of_day() + since_midnight
+    Occurrence { start, end: start + 1h }
+  })
 }
 
 // Eight Tuesdays at 09:00 in New York, whose clocks change on 14 March. Europe's do on the 28th.

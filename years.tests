@@ -1,5 +1,7 @@
+import random
+import ./generators { odd_zone, series_around_2027 }
 import ./manyplaces { Place, Wording, announce }
-import ./samples { calls, calls_on, city, honolulu, lasting, new_york, tokyo, told }
+import ./samples { calls, calls_on, city, honolulu, lasting, new_york, tokyo, told, utc }
 
 const in_2027 = Wording { current_year: 2027 }
 
@@ -165,4 +167,29 @@ test "a line keeps the current year if it prints another, even though no call is
     London (BST/GMT, UTC+1/+0): Saturdays from 3 Apr 2027 to 1 Jan 2028 at 00:00–01:00
       Except Saturdays from 6 Nov 2027 to 1 Jan 2028: moved to Fridays from 5 Nov to 31 Dec 2027 at 23:00–00:00 (ends the next day), starting 1 hour earlier than usual
     """
+}
+
+fn without_year(text: Str, year: Int) -> Text {
+  text.replace(", {year}", "").replace(" {year}", "")
+}
+
+test "the current year goes from a line that has no other, and changes no other line" (
+  seed: u64,
+  style: Wording,
+) {
+  set_time_limit(120s)
+  var rng = random.new(seed)
+  place = Place { name: "Here", zone: odd_zone(edit rng, utc("2027-12-18 00:00")) }
+  series = series_around_2027(edit rng, city("Australia/Sydney").zone)
+  wording = Wording { ..style, title: "", current_year: none }
+  plain = announce(series, [place], wording)
+  printed = plain.words()
+    .filter_map(word => word.trim_chars(ascii_set(",):")).to_int())
+    .filter(number => number > 2000)
+
+  for year in 2025..=2029 {
+    text = announce(series, [place], Wording { ..wording, current_year: year })
+    has_no_other = printed.all(each => each == year) and wording.dates is not :iso
+    expect text == if has_no_other { without_year(plain, year) } else { plain }
+  }
 }
