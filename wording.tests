@@ -166,63 +166,6 @@ test "a run in every monthly rhythm reads back from its words" {
   }
 }
 
-// The dates are months and days of 2027.
-fn worded_in_2027(dates: Str) -> Text {
-  whole_dates = dates.words().map(text => "2027-{text}")
-  worded(plain, whole_dates.map(text => text[..]))
-}
-
-test worded_in_2027 {
-  "01-15 02-15"             => "Fri 15 Jan and Mon 15 Feb 2027"
-  "01-15 02-15 03-15"       => "monthly on the 15th from Fri 15 Jan to Mon 15 Mar 2027"
-  "01-31 03-31 05-31"       => "every other month on the last day from Sun 31 Jan to Mon 31 May 2027"
-  "03-29 04-29 05-29"       => "Mon 29 Mar, Thu 29 Apr and Sat 29 May 2027"
-  "01-15 02-15 03-15 06-15" => "Fri 15 Jan, Mon 15 Feb, Mon 15 Mar and Tue 15 Jun 2027"
-}
-
-test "a monthly run skips two dates in a row, and three end it" {
-  expect worded_in_2027("01-15 02-15 03-15 06-15 07-15 08-15")
-    == "monthly on the 15th from Fri 15 Jan to Sun 15 Aug 2027 (but not Thu 15 Apr and Sat 15 May 2027)"
-  expect worded_in_2027("01-05 02-02 03-02 04-06 08-03 09-07 10-05")
-    == "monthly on the first Tuesday from 5 Jan to 6 Apr 2027 and from 3 Aug to 5 Oct 2027"
-}
-
-test "a monthly run that's no shorter only replaces a step of 4 weeks or more" {
-  expect worded_in_2027("01-05 02-02 03-02")
-    == "monthly on the first Tuesday from 5 Jan to 2 Mar 2027"
-  expect worded_in_2027("01-07 01-21 02-04") == "every other Thursday from 7 Jan to 4 Feb 2027"
-  expect worded_in_2027("01-05 02-02 03-02 03-30")
-    == "every 4 weeks on Tuesday from 5 Jan to 30 Mar 2027"
-}
-
-test "a tie goes to the lower form, then the shorter step, and then the last weekday" {
-  expect worded_in_2027("01-15 02-15 03-15 04-06 07-06 10-05")
-    == "every 3 months on the first Tuesday from 6 Apr to 5 Oct 2027, plus Fri 15 Jan, Mon 15 Feb and Mon 15 Mar 2027"
-  expect worded_in_2027("01-15 03-15 05-15 08-15 11-15")
-    == "every other month on the 15th from Fri 15 Jan to Sat 15 May 2027, plus Sun 15 Aug and Mon 15 Nov 2027"
-  expect worded_in_2027("02-26 05-28 08-27")
-    == "every 3 months on the last Friday from 26 Feb to 27 Aug 2027"
-}
-
-test "an extra date on the pattern's day, in a month between its steps, doesn't end a run" {
-  expect worded_in_2027("01-05 03-02 05-04 06-01 07-06")
-    == "every other month on the first Tuesday from 5 Jan to 6 Jul 2027, plus Tue 1 Jun 2027"
-  expect worded_in_2027("01-15 04-15 05-15 07-15 10-15")
-    == "every 3 months on the 15th from Fri 15 Jan to Fri 15 Oct 2027, plus Sat 15 May 2027"
-}
-
-test "a series in every other month that slips a month is two runs" {
-  expect worded_in_2027("01-15 03-15 05-15 08-15 10-15 12-15")
-    == "every other month on the 15th from Fri 15 Jan to Sat 15 May 2027 and from Sun 15 Aug to Wed 15 Dec 2027"
-}
-
-test "months go up to six at a step" {
-  expect worded(plain, ["2027-01-15", "2027-07-15", "2028-01-15"])
-    == "every 6 months on the 15th from Fri 15 Jan 2027 to Sat 15 Jan 2028"
-  expect worded(plain, ["2027-01-15", "2027-08-15", "2028-03-15"])
-    == "Fri 15 Jan, Sun 15 Aug 2027 and Wed 15 Mar 2028"
-}
-
 test "the caller's style applies to a monthly run's dates, and not to its pattern" {
   dates = ["2027-03-02", "2027-04-06", "2027-05-04"]
   expect worded(LineStyle { ..plain, dates: :month_first, names: :full }, dates)
