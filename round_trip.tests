@@ -9,18 +9,20 @@ import ./generators {
 }
 import ./manyplaces { Occurrence, Place, Wording, ZoneStyle, announce }
 import ./reader
-import ./samples { calls, calls_at, city, day, doubtful_abbreviations, new_york, utc }
+import ./samples {
+  calls, calls_at, calls_on, city, day, doubtful_abbreviations, new_york, told, utc,
+}
 
 pub fn expect_read_back(occurrences: [Occurrence], zones: [Zone], wording: Wording) {
   places =
     List.filled_by(zones.size, at => Place { name: "The branch office <{at}>", zone: zones[at] })
-  var told = List<List<Text>>()
+  var lines = List<List<Text>>()
   for row in announce(occurrences, places, Wording { ..wording, title: "" }).lines() {
-    if row.starts_with(" ") { told[told.size - 1].push(row) } else { told.push([row]) }
+    if row.starts_with(" ") { lines[lines.size - 1].push(row) } else { lines.push([row]) }
   }
 
   if wording.current_year is some(year) {
-    told = told.map(rows => reader.fill_in_years(rows, year))
+    lines = lines.map(rows => reader.fill_in_years(rows, year))
   }
 
   wanted = Set.of(occurrences)
@@ -28,19 +30,19 @@ pub fn expect_read_back(occurrences: [Occurrence], zones: [Zone], wording: Wordi
   in_use = Set.of(zones.flat_map(each => meanings(each, moments)))
   var clocks_by_line = Map<Int, List<zone.LocalTime>>()
   for place in places {
-    expect told.count(rows => rows[0].contains(place.name)) == 1
-    number = told.find_where(rows => rows[0].contains(place.name)) else panic("it was counted")
-    found = reader.read_line(told[number], place.zone)
+    expect lines.count(rows => rows[0].contains(place.name)) == 1
+    number = lines.find_where(rows => rows[0].contains(place.name)) else panic("it was counted")
+    found = reader.read_line(lines[number], place.zone)
     expect Set.of(found) == wanted and found.size == wanted.size
 
-    label = reader.read_label(told[number][0], place.name)
+    label = reader.read_label(lines[number][0], place.name)
     expect_true_label(label, meanings(place.zone, moments), in_use, wording.zones)
 
     clocks = moments.map(moment => place.zone.to_local(moment))
     expect clocks_by_line.get_or_insert(number, clocks) == clocks
   }
 
-  expect Set.of(clocks_by_line.values()).size == told.size
+  expect Set.of(clocks_by_line.values()).size == lines.size
 }
 
 // Returns the abbreviations that a zone uses and their offsets, in the order of first use.
@@ -106,7 +108,21 @@ test "odd monthly series read back exactly" (seed: u64, wording: Wording) {
   expect_odd_monthly_read_back(seed, wording)
 }
 
+// The reader once paired the first date that it read on each side of "moved to". Those don't match
+// if just one side is a run with dates after "plus", as here, where the 29th has no monthly form.
 test "listed dates that move to a monthly run read back" {
+  moved = Set.of(calls_on("03-29 04-29 05-29 06-10", "00:00", "UTC"))
+  series = calls(122, "0 0 * * *", "UTC", "2027-03-01").map(call => {
+    Occurrence { start: if moved.has(call) { call.start - 1h } else { call.start } }
+  })
+
+  expect told(series, ["UTC"]) == """
+    UTC (UTC): daily from Mon 1 Mar to Wed 30 Jun 2027 at 00:00
+      Except Mon 29 Mar, Thu 29 Apr, Sat 29 May and Thu 10 Jun 2027: moved to monthly on the 28th from Sun 28 Mar to Fri 28 May 2027, plus Wed 9 Jun 2027 at 23:00, starting 1 hour earlier than usual
+    """
+  expect_read_back(series, [city("UTC").zone], Wording {})
+
+  // This seed found the slip, with such a row in a series that meets every 6 months.
   expect_odd_monthly_read_back(2_490_629_646_927_219_922, Wording {})
 }
 
