@@ -1,6 +1,6 @@
 # Notes
 
-A *line* is a headline with the `Except` and `Also` rows under it. A *run* gives dates by a pattern, as in "Tuesdays from … to …", and it's *unbroken* if it has no "but not" or "plus". Distances from the usual time are taken the shorter way round the clock.
+README.md says what a line, a headline, a row and an unbroken run are. Distances from the usual time are taken the shorter way round the clock.
 
 ## Rules that must always hold
 1. If I follow my place's line, working out its pattern on a calendar and applying its skips and exceptions, I turn up for every occurrence at the right time, I know when it ends, and I never turn up for one that isn't there. A second Wednesday is never called the first.
@@ -12,7 +12,7 @@ A *line* is a headline with the `Except` and `Also` rows under it. A *run* gives
 7. If my usual call is said to have moved, it's to the nearest session that day, and not to one that's further off.
 8. If my dates are, apart from clock changes, three or more in an unbroken monthly pattern, I get one run. A call that a clock change moves comes after `Except`, and never after `Also`. That's promised only if the clock changes move a call by at most 6 hours, and the usual time's dates have a monthly form.
 9. Years go by the dates that my line prints, and not by the dates of my calls, so a date that a call has moved from counts too. If they're all in the current year that I gave, and they aren't ISO dates, none of them shows a year. Otherwise every list and run on the line says its years. Giving the current year changes no other word.
-10. If my series is one unbroken run by itself, other sessions don't cost it that run. Those more than 6 hours from the usual time never change its headline, and come after `Also`. Beside sessions at any other times, its headline is still one run with no "plus", so long as three or more of its calls are at the usual time.
+10. If my series is one unbroken run by itself, sessions more than 6 hours from the usual time never change its headline, and come after `Also`. If three or more of its calls are at the usual time, sessions at other times never cost it that run, however near they are: my headline is still one run with no "plus".
 
 ## Other rules that a user would notice
 
@@ -31,7 +31,7 @@ A *line* is a headline with the `Except` and `Also` rows under it. A *run* gives
 
 ### Runs
 - Dates become a run only if that's shorter than listing them. A run skips at most two dates in a row, and goes on for as long as it can. So the 15th of January, February, March and June is four listed dates, and not a run "plus" one.
-- A run goes on past an extra date between its steps, which comes after "plus" if it's at the run's time, and otherwise after `Also`. A run every few months does so only if that's shorter than ending there. A run every few weeks doesn't do so after `Except` or "moved to".
+- A run every few weeks or months goes on past an extra date between its steps, which comes after "plus" if it's at the run's time, and otherwise after `Also`. A monthly run does so only if that's shorter than ending there. A run every few weeks doesn't do so after `Except` or "moved to".
 - Under rule 10, if the usual dates are in several unbroken runs, and the shortest headline is none of them, the one with the most calls within 6 hours of the usual time is used. Where that rule lets the headline change, the run may go on beyond the series' ends to take in other sessions as calls that moved, since a series with a break and a clock change looks just the same. To reach them it may skip two dates, or as many as it takes in.
 
 ### Monthly patterns
@@ -41,4 +41,6 @@ A *line* is a headline with the `Except` and `Also` rows under it. A *run* gives
   3. "the 1st" to "the 28th", or "the last day". Only in this form do a run's ends and skipped dates have their weekdays.
   4. The day after form 1 or 2, as in "the Wednesday after the first Tuesday". Months are counted by the weekday that's named second, starting with the run's first date.
   5. The day before form 1 or 2, as in "the Tuesday before the first Wednesday". Months are counted as in form 4.
-- Unless rule 10 gives it another run, a headline or a row uses a monthly pattern if that prints fewer dates than weekly runs or a list. If it prints as many, it only replaces "every 4 weeks" or a longer step. Two headlines may take in different dates, and then the monthly one wins at once if it prints fewer, and leaves no call within 6 hours of the usual time to `Also` that the other takes in. Otherwise each is also charged for the dates that it leaves to `Also` and the other takes in, but monthly runs that lack most of the usual dates get no such credit. Among monthly patterns that tie, a headline takes the one that leaves out the fewest calls within 6 hours of the usual time, as rule 8 needs. After that the lowest form wins, then the shorter step, and then "last" before "fourth".
+- Unless rule 10 gives it another run, a headline or a row uses a monthly pattern if that prints fewer dates than weekly runs or a list. If it prints as many, it only replaces "every 4 weeks" or a longer step.
+  - Two headlines may take in different dates, and then the monthly one wins at once if it prints fewer, and leaves no call within 6 hours of the usual time to `Also` that the other takes in. Otherwise each is also charged for the dates that it leaves to `Also` and the other takes in, but monthly runs that lack most of the usual dates get no such credit.
+  - Among monthly patterns that tie, a headline takes the one that leaves out the fewest calls within 6 hours of the usual time, as rule 8 needs. After that the lowest form wins, then the shorter step, and then "last" before "fourth".
