@@ -11,7 +11,8 @@ pub data Candidates {
   usual_days: read Set<DayNumber>,
 
   // Those that instead have a session within 6 hours of that time. It may be the usual call after a
-  // clock change, so it's better if a run takes them in.
+  // clock change, so it's better if a run takes them in. They count against a schedule that lacks
+  // them, even if they've been left out of `days`.
   near_usual_time: read Set<DayNumber>,
 }
 
